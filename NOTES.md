@@ -1,0 +1,22 @@
+# Notes
+
+## Open questions about the spec
+- **What is "the" feed of a block whose knob was turned, or that was held, part of the way through?**
+  One number would hide what the engineer is looking for. So the report gives a block's feed at its
+  start, and again after each turn, hold and resume within it.
+- **What is the knob's range, and the machine's maximum?** The spec gives no numbers, so each job
+  states them, and they're logged with it.
+- **What if a job turns the knob past its range?** A real knob can't go there, so it's taken as a
+  mistake in the job, which is refused before anything is logged.
+- **Which block does a turn belong to before the first block has started?** None. It sets the
+  override that the first block starts with, but isn't attributed to that block.
+
+## Rules that must always hold
+1. The feed shown for a block is its programmed feed times the override percentage, rounded down,
+   and never more than the machine's maximum.
+2. The feed shown is zero for as long as a hold is in force.
+3. A record that was confirmed is never lost, whether the recorder or the whole controller crashes.
+4. The report rebuilt after a crash matches the one without a crash, block for block, up to the last
+   confirmed record.
+5. A knob turn belongs to the block that was executing when it was logged, never to a later one.
+6. The override is always within the knob's range.
