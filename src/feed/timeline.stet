@@ -1,0 +1,140 @@
+// What happens during a job, and the state that each event leaves the control in.
+pub module
+
+import ./machine { Feed, Machine, Percent }
+
+// The N word of a block. Numbers may repeat or go backward, as they do in a loop or a subprogram.
+pub type BlockNumber = Int where 0 <= it
+
+pub data Block { number: BlockNumber, programmed_feed: Feed }
+
+pub type Event =
+  | start_job(Machine)
+  | start_block(Block)
+  | turn_knob(Percent)
+  | hold
+  | resume
+  | end_job
+
+pub type Refusal = not_started | already_started | already_ended | knob_out_of_range
+
+pub type State {
+  pub readonly machine: Machine,
+  pub readonly block: Block?,  // This is none before the first block, and once the job has ended.
+  pub readonly override: Percent,
+  pub readonly is_held: Bool,
+}
+  claim @machine.knob.low <= @override <= @machine.knob.high
+
+pub fn State.effective_feed(self) -> Feed {
+  claim if @block is some(block) and not @is_held {
+    result == min(block.programmed_feed * @override / 100, @machine.max_feed)
+  } else {
+    result == 0
+  }
+
+  block = @block else return 0
+  @machine.effective_feed(block.programmed_feed, @override, @is_held)
+}
+
+// A job so far. `states[i]` is the state just after `events[i]`.
+pub type Timeline { pub readonly events: List<Event> = [], pub readonly states: List<State> = [] }
+  claim @states.size == @events.size
+  claim every i in 0..@events.size { is_state_after(@states[i], @events[..i + 1]) }
+
+pub fn Timeline.new() -> Timeline { Timeline {} }
+
+pub fn Timeline.has_ended(self) -> Bool { @events.last() is some(:end_job) }
+
+// Returns the state that this event would lead to, or fails if it can't happen now.
+pub fn Timeline.state_after(self, event: Event) -> State fails Refusal {
+  claim if succeeds { is_state_after(result, @events + [event]) }
+  claim succeeds == match @states.last() {
+    none => event is :start_job(_)
+    some(state) => not @has_ended()
+      and event is not :start_job(_)
+      and if event is :turn_knob(position) { state.machine.knob.has(position) }
+  }
+
+  state = @states.last() else {
+    :start_job(machine) = event else fail Refusal.not_started
+    return State {
+      machine,
+      block: none,
+      override: machine.knob.starting_position(),
+      is_held: false,
+    }
+  }
+
+  if @has_ended() { fail Refusal.already_ended }
+  match event {
+    :start_job(_) => fail Refusal.already_started
+    :start_block(block) => State { ..state, block }
+    :turn_knob(position) if state.machine.knob.has(position) => State {
+      ..state,
+      override: position,
+    }
+    :turn_knob(_) => fail Refusal.knob_out_of_range
+    :hold => State { ..state, is_held: true }
+    :resume => State { ..state, is_held: false }
+    :end_job => State { ..state, block: none }
+  }
+}
+
+pub fn Timeline.add(edit self, event: Event) fails Refusal {
+  claim if succeeds { @events == old @events + [event] } else { identical(self, old self) }
+
+  // A later event never changes what an earlier block was cut at.
+  claim @states.size >= old @states.size and @states[..old @states.size] == old @states
+
+  state = @state_after(event)
+  @events.push(event)
+  @states.push(state)
+}
+
+// The claims' own account of a state: each part comes from the latest event that sets it.
+spec fn is_state_after(state: State, events: [Event]) -> Bool {
+  latest_machine(events) == state.machine
+    and latest_block(events) == state.block
+    and latest_override(events) == state.override
+    and is_hold_in_force(events) == state.is_held
+}
+
+spec fn latest_machine(events: [Event]) -> Machine? {
+  match try events.last() {
+    :start_job(machine) => machine
+    else => latest_machine(events[..events.size - 1])
+  }
+}
+
+spec fn latest_block(events: [Event]) -> Block? {
+  match try events.last() {
+    :start_block(block) => block
+    :end_job => none
+    else => latest_block(events[..events.size - 1])
+  }
+}
+
+spec fn latest_override(events: [Event]) -> Int? {
+  match try events.last() {
+    :start_job(machine) => max(machine.knob.low, min(100, machine.knob.high))
+    :turn_knob(position) => position
+    else => latest_override(events[..events.size - 1])
+  }
+}
+
+spec fn is_hold_in_force(events: [Event]) -> Bool {
+  last = events.last() else return false
+  match last {
+    :hold => true
+    :resume => false
+    else => is_hold_in_force(events[..events.size - 1])
+  }
+}
+
+// A log that was cut short gives the same states as the whole one, as far as it goes.
+pub proof fn cut_short_matches(whole: Timeline, cut: Timeline) {
+  require cut.events.size <= whole.events.size, cut.events == whole.events[..cut.events.size]
+
+  claim every i in 0..cut.states.size { cut.states[i] == whole.states[i] }
+}
