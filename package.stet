@@ -6,3 +6,6 @@ limits src/main.stet
 
 // The feed rules only compute. They're granted no port, and can't import the other folders.
 folder src/feed restricted
+
+// The recording engine is trusted because server/wal is. It can't import the command.
+folder src/recorder trusted

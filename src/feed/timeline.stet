@@ -107,7 +107,7 @@ spec fn latest_machine(events: [Event]) -> Machine? {
   }
 }
 
-spec fn latest_block(events: [Event]) -> Block? {
+pub spec fn latest_block(events: [Event]) -> Block? {
   match try events.last() {
     :start_block(block) => block
     :end_job => none
