@@ -9,3 +9,6 @@ folder src/feed restricted
 
 // The recording engine is trusted because server/wal is. It can't import the command.
 folder src/recorder trusted
+
+// The job command: job files, the report and injected crashes.
+folder src/command trusted

@@ -1,0 +1,62 @@
+const machine_line = "machine max-feed 3000 knob-range 10 150\n"
+const start: Event = :start_job(Machine { max_feed: 3000, knob: KnobRange { low: 10, high: 150 } })
+
+fn mistake_in(text: Str) -> (Int, Problem)? {
+  _ = parse(text) catch mistake { return (mistake.line_number, mistake.problem) }
+  none
+}
+
+fn second_line_problem(line: Str) -> Problem? {
+  (line_number, problem) = try mistake_in(machine_line + line)
+  expect line_number == 2
+  problem
+}
+
+test "each line is an event, and the job ends with the file" {
+  expect parse(machine_line + "N10 F1200\nknob 80\nhold\nresume") == [
+    start,
+    :start_block(Block { number: 10, programmed_feed: 1200 }),
+    :turn_knob(80),
+    :hold,
+    :resume,
+    :end_job,
+  ]
+}
+
+test "comments, blank lines, spacing, CR LF and a byte-order mark are ignored" {
+  expect parse("\u{feff}# bracket\r\n\r\n{machine_line}\t knob  080 # chatter\r\nhold\r\n")
+    == [start, :turn_knob(80), :hold, :end_job]
+}
+
+test "a job needs one machine, before anything else" {
+  expect mistake_in("") == (1, :no_machine)
+  expect mistake_in("# bracket\nN10 F100\n") == (2, :no_machine)
+  expect mistake_in("machine max-feed 3000\n") == (1, :bad_machine)
+  expect mistake_in("machine max-feed 3000 knob-range 150 10\n") == (1, :backward_range)
+  expect second_line_problem(machine_line) == :second_machine
+}
+
+test "a wrong line is refused" {
+  expect second_line_problem(each("stop", "hold 5", "F100")) == :unknown_line
+  expect second_line_problem(each("N10", "N10 100", "N10 F100 X5")) == :bad_block
+  expect second_line_problem(each("knob", "knob 80 90")) == :bad_turn
+  expect second_line_problem(each("knob 9", "knob 151")) == :knob_out_of_range
+}
+
+test "a number is whole, unsigned and below 2^63" {
+  expect second_line_problem("N1 F9223372036854775807") is none
+  expect second_line_problem(
+    each("N1 F9223372036854775808", "N1 F1.5", "N F1", "knob -5", "knob +20")
+  ) == :bad_number
+}
+
+test "a damaged job is refused, or else can be recorded" (position: u16, new_byte: u8?) {
+  var text = concat([machine_line, "N10 F1200 # rough\nknob 80\nhold\nresume\n"])
+  index = Int(position) % text.size
+  if new_byte is some(byte) { text[index] = byte } else { text.truncate(index) }
+
+  events = parse(text) catch _ { return }
+  var job = Timeline()
+  for event in events { job.add(event) }
+  expect job.has_ended()
+}
