@@ -1,0 +1,63 @@
+// The per-block feed report, which has a row for each record.
+//
+// Columns have fixed widths, so a row doesn't depend on later ones, and a report that's cut short
+// by a crash is the beginning of the whole one, byte for byte.
+import feed/timeline { Event, State, Timeline }
+
+// Returns the row for the event at this index, below the heading if it's the first.
+internal fn row(history: Timeline, index: Int) -> Text {
+  require 0 <= index < history.events.size
+
+  state = history.states[index]
+  line = columns(
+    record: "{index + 1}",
+    block: if state.block is some(block) { "N{block.number}" } else { "-" },
+    event: event_name(history.events[index]),
+    programmed: if state.block is some(block) { "{block.programmed_feed}" } else { "-" },
+    override: "{state.override}%",
+    effective: "{state.effective_feed()}",
+    note: note(state),
+  )
+  if index == 0 { heading(state) + line } else { line }
+}
+
+// Returns what goes below the last row, which is nothing if the job ran to its end.
+internal fn ending(history: Timeline) -> Str {
+  if history.events.is_empty() { return "The log has no records.\n" }
+  if history.has_ended() { "" } else { "The log stops here, before the end of the job.\n" }
+}
+
+fn heading(state: State) -> Text {
+  knob = state.machine.knob
+  "Maximum feed {state.machine.max_feed}, knob from {knob.low}% to {knob.high}%\n"
+    + columns("record", "block", "event", "programmed", "override", "effective", "")
+}
+
+table event_name(event: Event) -> Str {
+  :start_job(_)   => "job start"
+  :start_block(_) => "block start"
+  :turn_knob(_)   => "knob turn"
+  :hold           => "hold"
+  :resume         => "resume"
+  :end_job        => "job end"
+}
+
+fn note(state: State) -> Str {
+  if state.is_held { return "held" }
+  is_at_maximum = state.block is not none and state.effective_feed() == state.machine.max_feed
+  if is_at_maximum { "at maximum" } else { "" }
+}
+
+fn columns(
+  record: Str,
+  block: Str,
+  event: Str,
+  programmed: Str,
+  override: Str,
+  effective: Str,
+  note: Str,
+) -> Text {
+  line = "{record.pad_start(6)}  {block.pad_end(6)}  {event.pad_end(11)}  "
+    + "{programmed.pad_start(10)}  {override.pad_start(8)}  {effective.pad_start(9)}  {note}"
+  "{line.trim_end()}\n"
+}
