@@ -1,0 +1,54 @@
+// Running a job, and reporting on one.
+pub module
+
+import error
+import io
+import feed/timeline { Event, Refusal }
+import recorder/flight_log
+import ./job_file
+import ./report
+
+// Runs a job, and prints each row of its report once that record is confirmed. If the log already
+// holds the beginning of this job, those rows are replayed, and the job carries on after them.
+pub fn run(job_path: Path, log_folder: Path) fails error.Error | io.Error {
+  job = read_job(job_path)
+  var recorder = flight_log.open(log_folder) catch e { fail log_error(log_folder, e) }
+  logged = recorder.history.events.size
+  if logged > job.size or recorder.history.events != job[..logged] {
+    fail error.other("the log in {log_folder} holds a different job")
+  }
+
+  for index, event in job {
+    if index >= logged {
+      recorder.record(event) catch Refusal(_) { panic("the job was checked as it was read") }
+    }
+
+    io.write_stdout(report.row(recorder.history, index))
+  }
+}
+
+// Prints the report from the log alone.
+pub fn print_report(log_folder: Path) fails error.Error | io.Error {
+  claim never uses files except [files.read]
+
+  history = flight_log.replay(log_folder) catch e { fail log_error(log_folder, e) }
+  io.with_stdout(add => {
+    for index in 0..history.events.size { add(report.row(history, index)) }
+    add(report.ending(history))
+  })
+}
+
+fn read_job(path: Path) -> List<Event> fails error.Error | io.Error {
+  text = io.read(path)
+  job_file.parse(text) catch mistake {
+    fail error.other("{path}, line {mistake.line_number}: {mistake.problem.message}")
+  }
+}
+
+fn log_error(folder: Path, cause: error.Error) -> error.Error {
+  match cause.cause {
+    :missing => error.other("there's no log in {folder}")
+    :busy => error.other("the log in {folder} is in use by another run")
+    else => error.with_context(cause, "opening the log in {folder}")
+  }
+}
