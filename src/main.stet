@@ -1,6 +1,7 @@
 import cli
 import io
 import command/commands
+import command/crash
 
 // Records the override knob during a simulated job, and rebuilds each block's feed from the log.
 type Command =
@@ -8,7 +9,9 @@ type Command =
   | report(ReportOptions)           // print the report from the log alone
 
 data RunOptions {
-  log: cli.File,  // the folder to keep the log in
+  log: cli.File,                  // the folder to keep the log in
+  crash_at: crash.RecordNumber?,  // crash while logging this record
+  crash_point: crash.Point?,      // where in that record; the default is after
 }
 
 data ReportOptions {
@@ -16,18 +19,40 @@ data ReportOptions {
 }
 
 Command is cli.Cli
-RunOptions is cli.Cli { log as "--log FOLDER" }
+
+RunOptions is cli.Cli {
+  log as "--log FOLDER", crash_at as "--crash-at RECORD", crash_point as "--crash-point"
+}
+
 ReportOptions is cli.Cli { log as "--log FOLDER" }
+
+fn planned_crash(record: crash.RecordNumber?, point: crash.Point?) -> crash.Crash? {
+  if record is none and point is not none {
+    fail cli.invalid("knobrec", "--crash-point needs --crash-at")
+  }
+
+  crash.Crash { record: try record, point: point else :after }
+}
 
 fn perform(command: Command) {
   match command {
-    :run(job, options) => commands.run(job.path(), options.log.path())
+    :run(job, options) => commands.run(
+      job.path(),
+      options.log.path(),
+      planned_crash(options.crash_at, options.crash_point),
+    )
     :report(options) => commands.print_report(options.log.path())
   }
 }
 
 fn main() -> u8 {
   command = cli.read<Command>("knobrec") catch e { return cli.report(e) }
-  perform(command) catch e { return io.report(1, "knobrec: {e}") }
+  perform(command) catch e {
+    return match e {
+      cli.Error(mistake) => cli.report(mistake)
+      else => io.report(1, "knobrec: {e}")
+    }
+  }
+
   0
 }

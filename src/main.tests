@@ -101,3 +101,55 @@ test "a run whose reader has gone stops, and can be carried on" with scenarios {
     expect run_command("run job --log log") == CommandResult { stdout: bracket_report }
   })
 }
+
+const stops_here = "The log stops here, before the end of the job.\n"
+
+// The part of a report that covers this many records. The heading has two lines.
+fn first_rows(report: Str, count: Int) -> Text {
+  if count == 0 { "" } else { report.lines()[..2 + count].join("\n") + "\n" }
+}
+
+// What `report` should print for a log that has this many of a whole report's records.
+fn cut_report(whole: Str, count: Int) -> Text {
+  if count == 0 { return "The log has no records.\n" }
+  rows = first_rows(whole, count)
+  if rows == whole { rows } else { rows + stops_here }
+}
+
+test "after a crash at any point, replay matches the report without one" with scenarios {
+  record = each(1..=10)
+  point = each(crash.Point.all)
+  confirmed = if point is :after { record } else { record - 1 }
+
+  // The disk still takes what a dead recorder had written.
+  surviving = if point is :unsynced { record } else { confirmed }
+  with_tool(() => {
+    expect run_command("run job --log log --crash-at {record} --crash-point {point.name}")
+      == CommandResult {
+        exit_code: 3,
+        stdout: first_rows(bracket_report, confirmed),
+        stderr: new_log_notice + "knobrec: injected a crash {point.description} record {record}\n",
+      }
+
+    expect run_command("report --log log")
+      == CommandResult { stdout: cut_report(bracket_report, surviving) }
+
+    resumed = run_command("run job --log log")
+    expect resumed.exit_code == 0 and resumed.stdout == bracket_report
+    expect resumed.stderr.contains("flight.torn") == (point is :torn)
+    expect run_command("report --log log") == CommandResult { stdout: bracket_report }
+  })
+}
+
+test "a crash that could never happen is refused" with scenarios {
+  with_tool(() => {
+    expect run_command("run job --log log --crash-at 11")
+      == failure("can't crash at record 11, since the job has only 10")
+    expect run_command("run job --log log --crash-at 0").exit_code == 2
+    expect run_command("run job --log log --crash-point torn").exit_code == 2
+
+    expect run_command("run job --log log --crash-at 4").exit_code == 3
+    expect run_command("run job --log log --crash-at 4")
+      == failure("can't crash at record 4, since it's already in the log")
+  })
+}
