@@ -153,3 +153,132 @@ test "a crash that could never happen is refused" with scenarios {
       == failure("can't crash at record 4, since it's already in the log")
   })
 }
+
+// Few blocks and ordinary feeds, so that block numbers repeat and the maximum is often reached.
+type ProgrammedFeed = Int where 0 <= it <= 4000
+type Position = Int where 10 <= it <= 150
+type Step = block(u8, ProgrammedFeed) | knob(Position) | hold | resume
+
+fn job_of(steps: [Step]) -> Text {
+  var job = "machine max-feed 3000 knob-range 10 150\n"
+  for step in steps {
+    job.add(match step {
+      :block(number, feed) => "N{number} F{feed}\n"
+      :knob(position) => "knob {position}\n"
+      :hold => "hold\n"
+      :resume => "resume\n"
+    })
+  }
+
+  job
+}
+
+// The block, override and effective feed after each step, worked out from the spec's words.
+fn model(steps: [Step]) -> List<Text> {
+  var rows = List<Text>(), block = "-", programmed = 0, percent = 100, is_held = false
+  for step in steps {
+    match step {
+      :block(number, feed) => {
+        block = "N{number}"
+        programmed = feed
+      }
+      :knob(position) => percent = position
+      :hold => is_held = true
+      :resume => is_held = false
+    }
+
+    feed = if is_held { 0 } else { min(programmed * percent / 100, 3000) }
+    rows.push("{block} {percent}% {feed}")
+  }
+
+  rows
+}
+
+fn block_and_feed(row: Str) -> Text {
+  words = row.words().list()
+  at = words.find_where(word => word.ends_with("%")) else panic("each row has an override")
+  "{words[1]} {words[at]} {words[at + 1]}"
+}
+
+test "any job matches a simple model, through a crash and a power cut" (
+  steps: List<Step>,
+  crash_index: u16,
+  point: crash.Point,
+) with scenarios {
+  record = Int(crash_index) % (steps.size + 2) + 1
+  with_tool(() => {
+    write_file("job", job_of(steps))
+    whole = run_command("run job --log whole").stdout
+    expect whole.lines().size == steps.size + 4
+    expect whole.lines()[3..3 + steps.size].map(block_and_feed) == model(steps)
+
+    expect run_command("run job --log log --crash-at {record} --crash-point {point.name}").exit_code
+      == 3
+    scenarios.power_loss()
+    replayed = run_command("report --log log").stdout
+    with_record = cut_report(whole, record)
+    without_record = cut_report(whole, record - 1)
+    match point {
+      :before | :torn => expect replayed == without_record
+      :unsynced => expect replayed == without_record or replayed == with_record
+      :after => expect replayed == with_record
+    }
+
+    expect run_command("run job --log log").stdout == whole
+  })
+}
+
+test "whatever fails, each row that was printed is replayed, and no row is wrong" with scenarios {
+  is_resumed = each(false, true)
+  with_tool(() => {
+    var printed = ""
+    if is_resumed {
+      printed = run_command("run job --log log --crash-at 5 --crash-point unsynced").stdout
+    }
+
+    run = simulate(() => run_command("run job --log log"))
+    expect bracket_report.starts_with(run.stdout)
+    expect run.exit_code != 0 or run.stdout == bracket_report
+    if run.stdout.size > printed.size { printed = run.stdout }
+
+    scenarios.power_loss()
+    replayed = run_command("report --log log")
+    if replayed.exit_code == 0 {
+      expect List.filled_by(11, count => cut_report(bracket_report, count)).has(replayed.stdout)
+    } else {
+      expect replayed == failure("there's no log in log")
+    }
+
+    expect replayed.stdout.starts_with(printed)
+    expect run_command("run job --log log").stdout == bracket_report
+    expect run_command("report --log log") == CommandResult { stdout: bracket_report }
+  })
+}
+
+test "a report can be read while the job is running" with scenarios {
+  with_tool(() => {
+    _ = run_command("run job --log log --crash-at 2")
+    scenarios.set_disk_fault(:slow(1s))
+    process = start_command("run job --log log")
+    expect scenarios.becomes_true(1m, () => process.stdout().contains("N20"))
+    expect run_command("run job --log log") == failure("the log in log is in use by another run")
+
+    printed = process.stdout()
+    partial = run_command("report --log log").stdout
+    expect partial.starts_with(printed) and partial.ends_with(stops_here)
+    expect bracket_report.starts_with(partial.trim_suffix(stops_here))
+    expect process.wait_for_exit(1m) == 0
+  })
+}
+
+test "damage inside the log is reported, and not replayed as other feeds" with scenarios {
+  with_tool(() => {
+    _ = run_command("run job --log log")
+    var saved = read_file_bytes("log/flight.0") else panic("a run makes this file")
+    saved[100] ^= 1
+    write_file("log/flight.0", saved)
+
+    result = run_command(each("report --log log", "run job --log log"))
+    expect result.exit_code == 1 and result.stdout == "" and result.stderr.contains("damaged")
+  })
+}
