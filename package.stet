@@ -4,6 +4,7 @@ stet 55 sha384:26ddffcae810c9e652173bd82c143449b901fbec22662ef3d37be99e9c436ea6b
 limits src/main.stet
   may read args
   may edit $--log
+  only src/recorder/flight_log may use server/wal
 
 // The feed rules only compute. They're granted no port, and can't import the other folders.
 folder src/feed restricted
