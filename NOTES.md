@@ -20,3 +20,16 @@
    confirmed record.
 5. A knob turn belongs to the block that was executing when it was logged, never to a later one.
 6. The override is always within the knob's range.
+
+## Other rules
+- A job starts with the knob at 100%, or at the nearer end if its range leaves that out.
+- The feed is zero before the first block, and after the job's end.
+- Block numbers may repeat or go backward, as in a loop. Each start is a block of its own.
+- A hold stays in force through turns and block starts. Holds don't nest, and a resume with no hold
+  is logged but changes nothing.
+- A log holds one job. A run is refused if the log isn't the beginning of its job, or if another run
+  has the log open. A report can be read during a run.
+- A report may include one record more than was confirmed, if that one reached the file whole.
+- A torn last record is dropped, and the next run keeps its bytes in flight.torn. A log file that has
+  lost its end looks the same. Damage inside the log is an error, and no report is printed.
+- A crash is refused if its record is past the job's end, or is already in the log.
