@@ -49,12 +49,7 @@ pub fn Timeline.has_ended(self) -> Bool { @events.last() is some(:end_job) }
 // Returns the state that this event would lead to, or fails if it can't happen now.
 pub fn Timeline.state_after(self, event: Event) -> State fails Refusal {
   claim if succeeds { is_state_after(result, @events + [event]) }
-  claim succeeds == match @states.last() {
-    none => event is :start_job(_)
-    some(state) => not @has_ended()
-      and event is not :start_job(_)
-      and if event is :turn_knob(position) { state.machine.knob.has(position) }
-  }
+  claim succeeds == can_follow(@events, event)
 
   state = @states.last() else {
     :start_job(machine) = event else fail Refusal.not_started
@@ -82,6 +77,7 @@ pub fn Timeline.state_after(self, event: Event) -> State fails Refusal {
 }
 
 pub fn Timeline.add(edit self, event: Event) fails Refusal {
+  claim succeeds == can_follow(old @events, event)
   claim if succeeds { @events == old @events + [event] } else { identical(self, old self) }
 
   // A later event never changes what an earlier block was cut at.
@@ -90,6 +86,16 @@ pub fn Timeline.add(edit self, event: Event) fails Refusal {
   state = @state_after(event)
   @events.push(event)
   @states.push(state)
+}
+
+spec fn can_follow(events: [Event], next: Event) -> Bool {
+  last = events.last() else return next is :start_job(_)
+  last is not :end_job and match next {
+    :start_job(_) => false
+    :turn_knob(position) =>
+      latest_machine(events) is some(machine) and machine.knob.low <= position <= machine.knob.high
+    else => true
+  }
 }
 
 // The claims' own account of a state: each part comes from the latest event that sets it.
