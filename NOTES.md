@@ -32,4 +32,6 @@
 - A report may include one record more than was confirmed, if that one reached the file whole.
 - A torn last record is dropped, and the next run keeps its bytes in flight.torn. A log file that has
   lost its end looks the same. Damage inside the log is an error, and no report is printed.
+- A log is two files, flight.0 and flight.1. One has the records, and the other is a spare. Losing
+  the spare loses nothing, and losing the other is damage.
 - A crash is refused if its record is past the job's end, or is already in the log.

@@ -282,3 +282,57 @@ test "damage inside the log is reported, and not replayed as other feeds" with s
     expect result.exit_code == 1 and result.stdout == "" and result.stderr.contains("damaged")
   })
 }
+
+// Leaves six records in the log, and returns the paths of the file that has them and of the spare.
+// Recovering from a torn record moves the records from one to the other.
+fn log_six_records(is_recovered: Bool) -> (Text, Text) {
+  if is_recovered {
+    _ = run_command("run job --log log --crash-at 4 --crash-point torn")
+  }
+
+  expect run_command("run job --log log --crash-at 6").exit_code == 3
+  if is_recovered { ("log/flight.1", "log/flight.0") } else { ("log/flight.0", "log/flight.1") }
+}
+
+test "a log that has lost its spare file still gives every record" with scenarios {
+  is_recovered = each(false, true)
+  with_tool(() => {
+    (_, spare) = log_six_records(is_recovered)
+    scenarios.remove_file(spare)
+    expect run_command("report --log log")
+      == CommandResult { stdout: cut_report(bracket_report, 6) }
+    expect read_file_bytes(spare) is none
+
+    expect run_command("run job --log log --crash-at 6")
+      == failure("can't crash at record 6, since it's already in the log")
+    expect run_command("run job --log log") == CommandResult { stdout: bracket_report }
+    expect run_command("report --log log") == CommandResult { stdout: bracket_report }
+  })
+}
+
+test "a log that has lost the file with its records is damaged, and isn't begun again"
+    with scenarios {
+  is_recovered = each(false, true)
+  with_tool(() => {
+    (current, _) = log_six_records(is_recovered)
+    saved = read_file_bytes(current) else panic("a run makes this file")
+    scenarios.remove_file(current)
+    for command in ["report --log log", "run job --log log", "run job --log log"] {
+      result = run_command(command)
+      expect result.exit_code == 1 and result.stdout == "" and result.stderr.contains("damaged")
+    }
+
+    write_file(current, saved)
+    expect run_command("report --log log")
+      == CommandResult { stdout: cut_report(bracket_report, 6) }
+  })
+}
+
+test "a folder with neither file has no log" with scenarios {
+  with_tool(() => {
+    (current, spare) = log_six_records(is_recovered: true)
+    scenarios.remove_file(current)
+    scenarios.remove_file(spare)
+    expect run_command("report --log log") == failure("there's no log in log")
+  })
+}

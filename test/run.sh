@@ -46,6 +46,10 @@ for point in before torn unsynced after; do
 done
 "$PROGRAM" run job --log crashed 2> err | cmp - whole
 
+# A log that has lost its spare file is still read.
+rm calm/flight.1
+"$PROGRAM" report --log calm | cmp - whole
+
 # This report is larger than a pipe holds, so the run can't finish before it's killed.
 make_job 1500 > job
 "$PROGRAM" run job --log long > whole 2> err

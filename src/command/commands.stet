@@ -52,7 +52,7 @@ fn print_row(recorder: Recorder, index: Int) fails io.Error {
 pub fn print_report(log_folder: Path) fails error.Error | io.Error {
   claim never uses files except [files.read]
 
-  history = flight_log.replay(log_folder) catch e { fail log_error(log_folder, e) }
+  history = flight_log.replay(log_folder) catch error.Error(e) { fail log_error(log_folder, e) }
   io.with_stdout(add => {
     for index in 0..history.events.size { add(report.row(history, index)) }
     add(report.ending(history))

@@ -2,8 +2,10 @@
 pub module
 
 import error
+import io
 import feed/timeline { Event, Refusal, Timeline }
 import server/wal
+import ./lost_file { EmptyIfMissing }
 import ./records
 
 const log_name = "flight"
@@ -43,8 +45,13 @@ pub fn Recorder.record(edit self, event: Event) fails Refusal | error.Error {
 }
 
 // Rebuilds a job from its log, without changing the log or keeping a recorder out.
-pub fn replay(folder: Path) -> Timeline fails error.Error uses files.read, tasks {
+pub fn replay(folder: Path) -> Timeline fails error.Error | io.Error
+    uses files.read, tasks, Disk.implement {
+  file_name = lost_file.find(folder, log_name)
   var history = Timeline()
-  wal.read(folder, log_name, saved => records.replay(edit history, saved))
+  with Disk = EmptyIfMissing { file_name } {
+    wal.read(folder, log_name, saved => records.replay(edit history, saved))
+  }
+
   history
 }

@@ -1,0 +1,39 @@
+// Reading a log that has lost one of its two files.
+//
+// The records are all in one file, and the other is a spare, which a recovery copies them to. To
+// open a log, server/wal makes a missing file anew, empty, and then finds either the records or
+// damage. But to read one, it needs both files, and takes a log with only one for no log at all.
+import io
+import system { At, FileAccess, OpenMode }
+
+// With this as the disk, files open only to be read, and the named one is empty if it isn't there.
+internal data EmptyIfMissing { file_name: Text? }
+
+// Returns the name of the file that this log has lost, or none if it has both files or neither.
+internal fn find(folder: Path, log_name: Str) -> Text? fails io.Error {
+  (first, second) = ("{log_name}.0", "{log_name}.1")
+  match (io.exists("{folder}/{first}"), io.exists("{folder}/{second}")) {
+    (true, false) => second
+    (false, true) => first
+    else => none
+  }
+}
+
+pub EmptyIfMissing is Disk {
+  fn open(self, at: At, _mode: OpenMode, access: FileAccess) -> Disk.open {
+    opened = Disk.open(at, :read, access)
+    if opened is :failed(:missing)
+        and at is :path(path)
+        and @file_name is some(name)
+        and path.display().ends_with("/{name}") {
+      return Disk.open(:path("/dev/null"), :read, access)
+    }
+
+    opened
+  }
+
+  forward open_like, open_to_change, open_above, save_target, draft, draft_in_turn, draft_like
+  forward create_to_replace, publish, copy_range, read_at, read_at_yielding, write_at, sync
+  forward sync_yielding, resize, reserve, truncate_and_reopen, size, stat_file, lock, is_locked
+  forward sync_parent, unlink, keep_open, free_space, close, real_path
+}
