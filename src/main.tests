@@ -1,4 +1,6 @@
 // These tests run the real main on a simulated machine.
+import sim
+import tasks
 import server/scenarios {
   CommandResult, check_concurrent, read_file_bytes, run_command, start_command, write_file,
 }
@@ -334,5 +336,70 @@ test "a folder with neither file has no log" with scenarios {
     scenarios.remove_file(current)
     scenarios.remove_file(spare)
     expect run_command("report --log log") == failure("there's no log in log")
+  })
+}
+
+// Leaves four records and a torn one, so that the next run has to recover the log.
+fn tear_fifth_record(has_spare: Bool) {
+  expect run_command("run job --log log --crash-at 5 --crash-point torn").exit_code == 3
+  if not has_spare { scenarios.remove_file("log/flight.1") }
+}
+
+// This recovers the log, and stops before it adds to it.
+fn recover() -> CommandResult {
+  run_command("run job --log log --crash-at 5 --crash-point before")
+}
+
+test "a recovery at any point in a report doesn't spoil it" with scenarios {
+  has_spare = each(true, false)
+
+  // A recovery empties the old file before it marks it as the spare, and may be stopped in between.
+  is_old_file_empty = each(false, true)
+  operation = each(1..=24)
+  with_tool(() => {
+    tear_fifth_record(has_spare)
+    (report, was_paused) = sim.pause_at_file_operation(
+      operation,
+      1m,
+      () => run_command("report --log log"),
+      _ => {
+        expect recover().exit_code == 3
+        if is_old_file_empty { write_file("log/flight.0", "") }
+        true
+      },
+    )
+
+    if operation == 24 { expect was_paused is none }  // So no operation was left out.
+    expect report == CommandResult { stdout: cut_report(bracket_report, 4) }
+  })
+}
+
+test "a report and a recovery can overlap in any way" with scenarios {
+  has_spare = each(true, false)
+  with_tool(() => {
+    tear_fifth_record(has_spare)
+    (report, recovery) =
+      simulate(only: [], () => tasks.all(() => run_command("report --log log"), () => recover()))
+    expect report == CommandResult { stdout: cut_report(bracket_report, 4) }
+    expect recovery.exit_code == 3
+  })
+}
+
+test "a report at any point in a recovery has every confirmed record" with scenarios {
+  has_spare = each(true, false)
+  operation = each(1..=100)
+  with_tool(() => {
+    tear_fifth_record(has_spare)
+    (_, report) = sim.pause_at_file_operation(
+      operation,
+      1m,
+      () => recover(),
+      _ => run_command("report --log log"),
+    )
+
+    if operation == 100 { expect report is none }  // So no operation was left out.
+    if report is some(result) {
+      expect result == CommandResult { stdout: cut_report(bracket_report, 4) }
+    }
   })
 }

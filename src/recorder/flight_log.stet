@@ -10,6 +10,9 @@ import ./records
 
 const log_name = "flight"
 
+// A recorder recovers the log only as it opens it, so a second read is nearly always enough.
+const max_reads = 4
+
 // The log never makes a checkpoint, since the report needs every record.
 pub unique type Recorder { log: wal.BlockingLog, pub readonly history: Timeline }
 
@@ -47,11 +50,25 @@ pub fn Recorder.record(edit self, event: Event) fails Refusal | error.Error {
 // Rebuilds a job from its log, without changing the log or keeping a recorder out.
 pub fn replay(folder: Path) -> Timeline fails error.Error | io.Error
     uses files.read, tasks, Disk.implement {
-  file_name = lost_file.find(folder, log_name)
-  var history = Timeline()
-  with Disk = EmptyIfMissing { file_name } {
-    wal.read(folder, log_name, saved => records.replay(edit history, saved))
+  // A recorder that recovers the log moves its records to the other file, which spoils a read
+  // that's under way.
+  for _ in 1..max_reads {
+    return read_once(folder) catch error.Error { cause: :busy, .. } { continue }
   }
 
+  read_once(folder)
+}
+
+fn read_once(folder: Path) -> Timeline fails error.Error | io.Error {
+  lost = lost_file.find(folder, log_name)
+  var history = Timeline()
+  with Disk = EmptyIfMissing { file_name: lost } {
+    wal.read(folder, log_name, saved => records.replay(edit history, saved))
+  } catch e {
+    lost_file.check_still_lost(folder, lost)
+    fail e
+  }
+
+  lost_file.check_still_lost(folder, lost)
   history
 }

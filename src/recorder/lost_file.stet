@@ -3,6 +3,7 @@
 // The records are all in one file, and the other is a spare, which a recovery copies them to. To
 // open a log, server/wal makes a missing file anew, empty, and then finds either the records or
 // damage. But to read one, it needs both files, and takes a log with only one for no log at all.
+import error
 import io
 import system { At, FileAccess, OpenMode }
 
@@ -16,6 +17,14 @@ internal fn find(folder: Path, log_name: Str) -> Text? fails io.Error {
     (true, false) => second
     (false, true) => first
     else => none
+  }
+}
+
+// Fails with :busy if a recorder has made the lost file anew. It may have moved the records there,
+// so a read that took that file as empty can't be trusted, whether it failed or not.
+internal fn check_still_lost(folder: Path, lost: Text?) fails error.Error | io.Error {
+  if lost is some(name) and io.exists("{folder}/{name}") {
+    fail error.failed("the log was recovered as it was being read", :busy, :app)
   }
 }
 
