@@ -2,7 +2,8 @@
 import sim
 import tasks
 import server/scenarios {
-  CommandResult, check_concurrent, read_file_bytes, run_command, start_command, write_file,
+  CommandResult, check_all_or_nothing, check_concurrent, read_file_bytes, run_command,
+  start_command, write_file,
 }
 
 const bracket_job: [u8] = embed "../examples/bracket.job"
@@ -231,11 +232,11 @@ test "any job matches a simple model, through a crash and a power cut" (
 }
 
 test "whatever fails, each row that was printed is replayed, and no row is wrong" with scenarios {
-  is_resumed = each(false, true)
+  earlier_crash: crash.Point? = each(none, :before, :torn, :unsynced, :after)
   with_tool(() => {
     var printed = ""
-    if is_resumed {
-      printed = run_command("run job --log log --crash-at 5 --crash-point unsynced").stdout
+    if earlier_crash is some(point) {
+      printed = run_command("run job --log log --crash-at 5 --crash-point {point.name}").stdout
     }
 
     run = simulate(() => run_command("run job --log log"))
@@ -401,5 +402,60 @@ test "a report at any point in a recovery has every confirmed record" with scena
     if report is some(result) {
       expect result == CommandResult { stdout: cut_report(bracket_report, 4) }
     }
+  })
+}
+
+// With only its last record to go, a run changes the report in one step. The check also cuts short
+// the recovery from each fault that it tries.
+test "whatever fails as a torn record is recovered, the earlier records are kept" with scenarios {
+  // This many records fill more than one of the disk's blocks, which a power cut can lose one by
+  // one.
+  turn_count = each(0, 160)
+  with_tool(() => {
+    write_file("job", concat([bracket_job, "knob 90\n".repeat(turn_count)]))
+    expect run_command(
+      "run job --log log --crash-at {10 + turn_count} --crash-point torn"
+    ).exit_code == 3
+    check_all_or_nothing("run job --log log", reads: ["report --log log"], ignored_files: [
+      "log/flight.0", "log/flight.1", "log/flight.torn",
+    ])
+  })
+}
+
+test "with no room to recover the log, a run prints nothing and loses nothing" with scenarios {
+  point: crash.Point = each(:torn, :unsynced)
+  surviving = if point is :unsynced { 5 } else { 4 }
+  with_tool(() => {
+    _ = run_command("run job --log log --crash-at 5 --crash-point {point.name}")
+    scenarios.set_disk_fault(:full)
+    refused = run_command("run job --log log")
+    expect refused.exit_code == 1 and refused.stdout == ""
+    expect refused.stderr.ends_with(
+      "knobrec: opening the log in log: there's no room on the disk to recover the log\n"
+    )
+    expect run_command("report --log log")
+      == CommandResult { stdout: cut_report(bracket_report, surviving) }
+
+    scenarios.set_disk_fault(:ok)
+    expect run_command("run job --log log").stdout == bracket_report
+    scenarios.power_loss()
+    expect run_command("report --log log") == CommandResult { stdout: bracket_report }
+  })
+}
+
+test "with no room for a record, a run prints only the rows before it" with scenarios {
+  with_tool(() => {
+    _ = run_command("run job --log log --crash-at 5")
+    scenarios.set_disk_fault(:full)
+    expect run_command("run job --log log") == CommandResult {
+      ..failure("it can't be saved now: full"),
+      stdout: first_rows(bracket_report, 5),
+    }
+
+    expect run_command("report --log log")
+      == CommandResult { stdout: cut_report(bracket_report, 5) }
+
+    scenarios.set_disk_fault(:ok)
+    expect run_command("run job --log log").stdout == bracket_report
   })
 }
