@@ -52,3 +52,106 @@ test "an event that couldn't be synced is in neither the history nor the log" {
   expect recorder.history.events == job[..2]
   expect replay("log").events == job[..2]
 }
+
+// Logs the whole job, and returns the path of the file that has the records. A log that has been
+// recovered has them in its other file, where the first few are a copy.
+fn log_whole_job(is_recovered: Bool) -> Text {
+  wal.ended(recorder_after(3).log)
+  if is_recovered {
+    // Without the note that its last record was synced, the log has to be copied.
+    contents = written("log/flight.0")
+    Fs.files["log/flight.0"] = contents[..contents.size - 4]
+  }
+
+  var recorder = open("log")
+  for event in job[3..] { recorder.record(event) }
+  wal.ended(recorder.log)
+  expect (written("log/flight.1").size > written("log/flight.0").size) == is_recovered
+  if is_recovered { "log/flight.1" } else { "log/flight.0" }
+}
+
+// A file's contents, without the zeros that are reserved for later records.
+fn written(path: Str) -> List<u8> {
+  contents = Fs.files.get(path) else panic("a recorder makes this file")
+  last = contents.find_last_where(byte => byte != 0) else return []
+  contents[..last + 1]
+}
+
+// Returns the log's events, or none if it's damaged. A report and a recorder have to agree on that,
+// and a recorder has to leave a damaged log as it is.
+fn events_unless_damaged() -> List<Event>? {
+  replayed: List<Event>? = replay("log").events catch error.Error { cause: :damaged, .. } { none }
+  files = Fs.files
+  recorder = open("log") catch error.Error { cause: :damaged, .. } {
+    expect replayed is none and Fs.files == files
+    return none
+  }
+
+  expect replayed == recorder.history.events
+  wal.ended(recorder.log)
+  replayed
+}
+
+test "a change to any one byte is found, or else loses no record" {
+  path = log_whole_job(is_recovered: each(false, true))
+  flipped_bits: u8 = each(0x01, 0x80, 0xff)
+  var contents = written(path)
+  contents[each(0..contents.size)] ^= flipped_bits
+  Fs.files[path] = contents
+  events = events_unless_damaged()
+  expect events is none or events == job
+}
+
+test "a log that has lost its end keeps each record before the cut" {
+  var recorder = open("log"), sizes: List<Int> = [written("log/flight.0").size]
+  for event in job {
+    recorder.record(event)
+    sizes.push(written("log/flight.0").size)
+  }
+
+  wal.ended(recorder.log)
+  contents = written("log/flight.0")
+  size = each(sizes[0]..=contents.size)
+  Fs.files["log/flight.0"] = contents[..size]
+
+  // Each record is followed by a note that it was synced, and is whole without it.
+  count = sizes.count(confirmed => confirmed <= size) - 1
+  events = events_unless_damaged()
+  expect events == job[..count] or (size > sizes[count] and events == job[..count + 1])
+}
+
+type Damage = zeroed | removed | repeated | replaced(List<u8>)
+
+test "no damage to a run of bytes is replayed as other events" (
+  is_recovered: Bool,
+  start: u16,
+  length: u8,
+  damage: Damage,
+) {
+  path = log_whole_job(is_recovered)
+  contents = written(path)
+  from = Int(start) % contents.size
+  to = min(from + length, contents.size)
+  replacement: List<u8> = match damage {
+    :zeroed => List.filled(to - from, u8(0))
+    :removed => []
+    :repeated => contents[from..to] + contents[from..to]
+    :replaced(bytes) => bytes
+  }
+
+  Fs.files[path] = concat([contents[..from], replacement, contents[to..]])
+  if events_unless_damaged() is some(events) { expect events == job.first_items(events.size) }
+}
+
+test "a whole record that can't come next is damage, and isn't skipped" {
+  recorder = recorder_after(2)
+  misplaced = each(
+    records.encode(Timeline(), :turn_knob(80)),  // This turn names no block, though N10 has begun.
+    records.encode(recorder.history, :turn_knob(151)),
+    records.encode(recorder.history, job[0]),
+  )
+  var log = recorder.log
+  log.append(misplaced)
+  wal.ended(log)
+  expect events_unless_damaged() is none
+}
