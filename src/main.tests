@@ -5,6 +5,7 @@ import server/scenarios {
   CommandResult, check_all_or_nothing, check_concurrent, read_file_bytes, run_command,
   start_command, write_file,
 }
+import ./model
 
 const bracket_job: [u8] = embed "../examples/bracket.job"
 
@@ -157,78 +158,66 @@ test "a crash that could never happen is refused" with scenarios {
   })
 }
 
-// Few blocks and ordinary feeds, so that block numbers repeat and the maximum is often reached.
-type ProgrammedFeed = Int where 0 <= it <= 4000
-type Position = Int where 10 <= it <= 150
-type Step = block(u8, ProgrammedFeed) | knob(Position) | hold | resume
+// `skipped` is how many records a run logs before the one that it crashes at.
+data Mishap { skipped: u16, point: crash.Point, loses_power: Bool }
+type Mishaps = List<Mishap> where 1 <= it.size <= 4
 
-fn job_of(steps: [Step]) -> Text {
-  var job = "machine max-feed 3000 knob-range 10 150\n"
-  for step in steps {
-    job.add(match step {
-      :block(number, feed) => "N{number} F{feed}\n"
-      :knob(position) => "knob {position}\n"
-      :hold => "hold\n"
-      :resume => "resume\n"
-    })
-  }
+// Checks a job's report against the model, and then takes one log of it through each mishap.
+fn check_job(job: model.Job, mishaps: [Mishap]) {
+  write_file("job", job.file())
+  whole = run_command("run job --log whole").stdout
+  expect whole.lines().map(line => line.words().list().join(" ")) == job.report()
 
-  job
-}
+  var logged = 0
+  for mishap in mishaps {
+    if logged == job.record_count() { break }
+    record = logged + 1 + Int(mishap.skipped) % (job.record_count() - logged)
+    crashed = run_command("run job --log log --crash-at {record} --crash-point {mishap.point.name}")
+    confirmed = if mishap.point is :after { record } else { record - 1 }
+    expect crashed.exit_code == 3 and crashed.stdout == first_rows(whole, confirmed)
 
-// The block, override and effective feed after each step, worked out from the spec's words.
-fn model(steps: [Step]) -> List<Text> {
-  var rows = List<Text>(), block = "-", programmed = 0, percent = 100, is_held = false
-  for step in steps {
-    match step {
-      :block(number, feed) => {
-        block = "N{number}"
-        programmed = feed
-      }
-      :knob(position) => percent = position
-      :hold => is_held = true
-      :resume => is_held = false
-    }
-
-    feed = if is_held { 0 } else { min(programmed * percent / 100, 3000) }
-    rows.push("{block} {percent}% {feed}")
-  }
-
-  rows
-}
-
-fn block_and_feed(row: Str) -> Text {
-  words = row.words().list()
-  at = words.find_where(word => word.ends_with("%")) else panic("each row has an override")
-  "{words[1]} {words[at]} {words[at + 1]}"
-}
-
-test "any job matches a simple model, through a crash and a power cut" (
-  steps: List<Step>,
-  crash_index: u16,
-  point: crash.Point,
-) with scenarios {
-  record = Int(crash_index) % (steps.size + 2) + 1
-  with_tool(() => {
-    write_file("job", job_of(steps))
-    whole = run_command("run job --log whole").stdout
-    expect whole.lines().size == steps.size + 4
-    expect whole.lines()[3..3 + steps.size].map(block_and_feed) == model(steps)
-
-    expect run_command("run job --log log --crash-at {record} --crash-point {point.name}").exit_code
-      == 3
-    scenarios.power_loss()
+    if mishap.loses_power { scenarios.power_loss() }
     replayed = run_command("report --log log").stdout
-    with_record = cut_report(whole, record)
-    without_record = cut_report(whole, record - 1)
-    match point {
-      :before | :torn => expect replayed == without_record
-      :unsynced => expect replayed == without_record or replayed == with_record
-      :after => expect replayed == with_record
-    }
 
-    expect run_command("run job --log log").stdout == whole
-  })
+    // Only a power cut can lose a record that was written whole, and it needn't.
+    is_kept = mishap.point is :unsynced
+      and (not mishap.loses_power or replayed == cut_report(whole, record))
+    logged = if is_kept { record } else { confirmed }
+    expect replayed == cut_report(whole, logged)
+  }
+
+  expect run_command("run job --log log").stdout == whole
+  expect run_command("report --log log") == CommandResult { stdout: whole }
+}
+
+test "any job on any machine matches a simple model, through crashes and power cuts" (
+  job: model.Job,
+  mishaps: Mishaps,
+) with scenarios {
+  with_tool(() => check_job(job, mishaps))
+}
+
+test "jobs at the extremes of a machine's limits match the model too" with scenarios {
+  largest = Int.max_value()
+  max_feed = each(0, 3000, largest)
+  (low, high) = each((0, 0), (10, 99), (100, 100), (101, 200), (0, largest), (largest, largest))
+  job = model.Job {
+    max_feed: :huge(max_feed),
+    knob_ends: (:huge(low), :huge(high)),
+    steps: [
+      :block(:tiny(0), :ordinary(333)),
+      :knob(:lowest),
+      :knob(:highest),
+      :block(:huge(largest), :huge(largest)),
+      :hold,
+      :knob(:above_lowest(:tiny(50))),
+      :resume,
+      :block(:tiny(0), :tiny(0)),
+    ],
+  }
+
+  mishaps = crash.Point.all.map(point => Mishap { skipped: 1, point, loses_power: true })
+  with_tool(() => check_job(job, mishaps))
 }
 
 test "whatever fails, each row that was printed is replayed, and no row is wrong" with scenarios {
