@@ -40,6 +40,7 @@ pub fn State.effective_feed(self) -> Feed {
 // A job so far. `states[i]` is the state just after `events[i]`.
 pub type Timeline { pub readonly events: List<Event> = [], pub readonly states: List<State> = [] }
   claim @states.size == @events.size
+  claim is_possible(@events)
   claim every i in 0..@events.size { is_state_after(@states[i], @events[..i + 1]) }
 
 pub fn Timeline.new() -> Timeline { Timeline {} }
@@ -88,7 +89,12 @@ pub fn Timeline.add(edit self, event: Event) fails Refusal {
   @states.push(state)
 }
 
-spec fn can_follow(events: [Event], next: Event) -> Bool {
+// Whether each event can happen after those before it.
+pub spec fn is_possible(events: [Event]) -> Bool {
+  every i in 0..events.size { can_follow(events[..i], events[i]) }
+}
+
+pub spec fn can_follow(events: [Event], next: Event) -> Bool {
   last = events.last() else return next is :start_job(_)
   last is not :end_job and match next {
     :start_job(_) => false

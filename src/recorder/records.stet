@@ -9,11 +9,22 @@ Record is Bytes { is_saved = true }
 
 fn executing_block(history: Timeline) -> BlockNumber? { history.states.last()?.block?.number }
 
+// Whether these bytes are the record of this event, logged after the earlier ones.
+internal spec fn is_record_of(saved: [u8], event: Event, earlier: [Event]) -> Bool {
+  bytes.try_decode<Record>(saved) is some(record)
+    and record.event == event
+    and record.block == timeline.latest_block(earlier)?.number
+}
+
+// Whether a log has one record for each of these events, in order, and nothing else.
+pub spec fn is_log_of(log: [List<u8>], events: [Event]) -> Bool {
+  log.size == events.size
+    and every i in 0..log.size { is_record_of(log[i], events[i], events[..i]) }
+}
+
 // Returns the record for an event that comes next in this history.
 internal fn encode(history: Timeline, event: Event) -> List<u8> {
-  claim bytes.try_decode<Record>(result) is some(record)
-    and record.event == event
-    and record.block == timeline.latest_block(history.events)?.number
+  claim is_record_of(result, event, history.events)
 
   bytes.encode(Record { event, block: executing_block(history) })
 }
@@ -21,6 +32,10 @@ internal fn encode(history: Timeline, event: Event) -> List<u8> {
 // Adds a record's event to the history. Returns false if the recorder can't have written the record
 // at this point, so a turn that names another block is refused, and not moved to this one.
 internal fn replay(edit history: Timeline, saved: [u8]) -> Bool {
+  claim result
+    == (bytes.try_decode<Record>(saved) is some(record)
+      and is_record_of(saved, record.event, old history.events)
+      and timeline.can_follow(old history.events, record.event))
   claim if result {
     bytes.try_decode<Record>(saved) is some(record)
       and history.events == old history.events + [record.event]
@@ -44,4 +59,22 @@ pub fn replay_repeats_event(history: Timeline, event: Event) -> Bool {
   replay(edit replayed, encode(history, event))
     and replayed.events == live.events
     and replayed.states == live.states
+}
+
+// Wherever a crash cuts a history's log short, the records before the cut are all accepted, and
+// rebuild that history's own events and states, as far as they go.
+pub fn replay_rebuilds_history(history: Timeline, log: [List<u8>], surviving: Size) -> Bool {
+  require surviving <= log.size
+
+  claim if is_log_of(log, history.events) { result }
+
+  var replayed = Timeline()
+  for at, saved in log[..surviving] {
+    invariant if is_log_of(log, history.events) { replayed.events == history.events[..at] }
+
+    if not replay(edit replayed, saved) { return false }
+  }
+
+  replayed.events == history.events.first_items(surviving)
+    and replayed.states == history.states.first_items(surviving)
 }

@@ -40,3 +40,18 @@ test "part of a record isn't replayed" {
 test "replay repeats any event" (event: Event) {
   expect replay_repeats_event(in_second_block(), event)
 }
+
+test "any beginning of a log rebuilds its history" (events: List<Event>) {
+  var history = in_second_block()
+  for event in events {
+    history.add(event) catch _ {}
+  }
+
+  var earlier = Timeline(), log = List<List<u8>>()
+  for event in history.events {
+    log.push(encode(earlier, event))
+    earlier.add(event)
+  }
+
+  for surviving in 0..=log.size { expect replay_rebuilds_history(history, log, surviving) }
+}
