@@ -13,21 +13,38 @@ const log_name = "flight"
 // A recorder recovers the log only as it opens it, so a second read is nearly always enough.
 const max_reads = 4
 
+// The records that a recorder replayed, and then those that it appended. Only proofs keep them.
+type Confirmed = ProofOnly<List<List<u8>>>
+
 // The log never makes a checkpoint, since the report needs every record.
-pub unique type Recorder { log: wal.BlockingLog, pub readonly history: Timeline }
+pub unique type Recorder {
+  log: wal.BlockingLog,
+  pub readonly history: Timeline,
+  confirmed: Confirmed,
+}
+  // This is what records.replay_rebuilds_history needs of a log.
+  claim records.is_log_of(@confirmed, @history.events)
 
 // Opens the folder's log, or creates it, and replays what's there. Only one recorder can have a log
 // open at a time.
 pub fn open(folder: Path) -> Recorder fails error.Error {
+  // The replayed records count as confirmed only if the log says that a restart would replay them.
+  claim if succeeds { last wal.BlockingLog.is_ok returned true }
+
   var history = Timeline()
-  log = wal.open_blocking(folder, log_name, saved => records.replay(edit history, saved))
+  var confirmed: Confirmed = proof_only([])
+  log = wal.open_blocking(folder, log_name, saved => {
+    is_accepted = records.replay(edit history, saved)
+    if is_accepted { note_confirmed(edit confirmed, saved) }
+    is_accepted
+  })
 
   // After a crash, the last record may not be synced until the log has been copied.
   if not log.is_ok() {
     fail error.other("there's no room on the disk to recover the log")
   }
 
-  Recorder { log, history }
+  Recorder { log, history, confirmed }
 }
 
 // Logs an event. If this returns, the record is confirmed, and will survive any crash.
@@ -38,13 +55,34 @@ pub fn Recorder.record(edit self, event: Event) fails Refusal | error.Error {
     identical(@history, old @history)
   }
 
+  // The record is appended once, and counts as confirmed only then.
+  claim if succeeds {
+    wal.BlockingLog.append.calls.size == 1
+      and any wal.BlockingLog.append(_, saved) returned _ { @confirmed == old @confirmed + [saved] }
+  } else {
+    wal.BlockingLog.append never returned _
+  }
+
+  // It fails only if the event can't happen now, or the log fails.
+  claim fails
+    == (not timeline.can_follow(old @history.events, event) or wal.BlockingLog.append failed _)
+  claim (fails Refusal) == not timeline.can_follow(old @history.events, event)
+
   // What's written is this event, with the block that was executing before it.
   claim before wal.BlockingLog.append(_, saved) { saved == records.encode(old @history, event) }
 
   // A refused event mustn't reach the log, which would then never replay.
+  claim before wal.BlockingLog.append(_, _) { timeline.can_follow(old @history.events, event) }
+
   _ = @history.state_after(event)
-  @log.append(records.encode(@history, event))
+  saved = records.encode(@history, event)
+  @log.append(saved)
   @history.add(event)
+  note_confirmed(edit @confirmed, saved)
+}
+
+fn note_confirmed(edit confirmed: Confirmed, saved: [u8]) {
+  confirmed = proof_only(confirmed + [saved])
 }
 
 // Rebuilds a job from its log, without changing the log or keeping a recorder out.

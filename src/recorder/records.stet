@@ -11,7 +11,8 @@ fn executing_block(history: Timeline) -> BlockNumber? { history.states.last()?.b
 
 // Whether these bytes are the record of this event, logged after the earlier ones.
 internal spec fn is_record_of(saved: [u8], event: Event, earlier: [Event]) -> Bool {
-  bytes.try_decode<Record>(saved) is some(record)
+  saved.size <= Size.max_items()  // A proof's lists have no such limit of their own.
+    and bytes.try_decode<Record>(saved) is some(record)
     and record.event == event
     and record.block == timeline.latest_block(earlier)?.number
 }
