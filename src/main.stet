@@ -3,6 +3,10 @@ import io
 import command/commands
 import command/crash
 
+// So a new command can't print rows, or write to the log, without the claims that these have.
+claim never uses Stdout except [commands.run, commands.print_report, cli.read, cli.report]
+claim never uses files except [files.read, commands.run]
+
 // Records the override knob during a simulated job, and rebuilds each block's feed from the log.
 type Command =
   | run(job: cli.File, RunOptions)  // run a job, and print its report as it's logged

@@ -12,6 +12,19 @@ import ./report
 // Runs a job, and prints each row of its report once that record is confirmed. If the log already
 // holds the beginning of this job, those rows are replayed, and the job carries on after them.
 pub fn run(job_path: Path, log_folder: Path, planned: Crash?) fails error.Error | io.Error {
+  // All that it logs or prints is done by one `carry_on`, of this job in this log.
+  claim never uses Stdout except [carry_on]
+  claim never uses Recorder.record except [carry_on]
+  claim never uses files except [files.read, flight_log.open, Recorder.record]
+  claim carry_on.calls.size <= 1
+  claim if succeeds { carry_on returned _ }
+  claim before carry_on(recorder, job, _) {
+    (any read_job(path) returned events { path == job_path and events == job })
+      and any flight_log.open(folder) returned opened {
+        folder == log_folder and identical(opened, recorder)
+      }
+  }
+
   job = read_job(job_path)
   if planned is some(chosen) and chosen.record > job.size {
     fail error.other("can't crash at record {chosen.record}, since the job has only {job.size}")
@@ -27,7 +40,47 @@ pub fn run(job_path: Path, log_folder: Path, planned: Crash?) fails error.Error 
     fail error.other("can't crash at record {chosen.record}, since it's already in the log")
   }
 
+  carry_on(edit recorder, job, planned)
+}
+
+// Prints the rows that are already logged, and then logs and prints the rest of the job.
+fn carry_on(edit recorder: Recorder, job: [Event], planned: Crash?) fails error.Error | io.Error {
+  proved require timeline.is_possible(job), job.starts_with(recorder.history.events)
+  proved require if planned is some(chosen) { chosen.record > recorder.history.events.size }
+
+  // Each event that wasn't logged yet is logged once, in order, and none follows a failure.
+  claim before Recorder.record(_, event) {
+    Recorder.record never failed
+      and job.get(old recorder.history.events.size + Recorder.record.calls.size) == event
+  }
+
+  claim if succeeds {
+    recorder.history.events == job
+      and Recorder.record.calls.size == job.size - old recorder.history.events.size
+  }
+
+  // Rows are printed in order, each once, and only when the log has confirmed that many records.
+  claim never uses Stdout except [print_row]
+  claim before print_row(source, index) {
+    index == print_row.calls.size
+      and index < source.history.events.size
+      and job.starts_with(source.history.events)
+      and Recorder.record never failed
+      and source.history.events.size
+        == old recorder.history.events.size + Recorder.record.calls.size
+  }
+
+  claim if succeeds { print_row.calls.size == job.size and print_row never failed }
+
+  // Only the log or the output can make it fail.
+  claim fails == (Recorder.record failed _ or print_row failed _)
+
+  logged = recorder.history.events.size
   for index, event in job {
+    invariant recorder.history.events == job[..max(index, logged)]
+    invariant Recorder.record.calls.size == max(index - logged, 0) and print_row.calls.size == index
+    invariant Recorder.record never failed and print_row never failed
+
     if planned is some(chosen) and chosen.record == index + 1 {
       with Disk = chosen { record(edit recorder, event) }
       print_row(recorder, index)
@@ -40,11 +93,16 @@ pub fn run(job_path: Path, log_folder: Path, planned: Crash?) fails error.Error 
 }
 
 fn record(edit recorder: Recorder, event: Event) fails error.Error {
+  proved require timeline.can_follow(recorder.history.events, event)
+
   recorder.record(event) catch Refusal(_) { panic("the job was checked as it was read") }
 }
 
 // A recorder's history has only confirmed records, so no other row can be printed.
 fn print_row(recorder: Recorder, index: Int) fails io.Error {
+  claim before io.write_stdout(text) { text == report.row(recorder.history, index).bytes }
+  claim if succeeds { io.printed() == report.row(recorder.history, index).bytes }
+
   io.write_stdout(report.row(recorder.history, index))
 }
 

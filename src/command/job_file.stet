@@ -18,6 +18,10 @@ internal data Mistake { line_number: Int, problem: Problem }
 
 // Returns all of the job's events, from its start to its end. A recorder will accept each of them.
 internal fn parse(text: [u8]) -> List<Event> fails Mistake {
+  claim if succeeds {
+    timeline.is_possible(result) and result.last() is some(:end_job)
+  }
+
   var job = Timeline(), line_number = 0
   for line in (text.strip_prefix("\u{feff}") else text).split('\n') {
     line_number += 1
