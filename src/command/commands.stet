@@ -3,7 +3,7 @@ pub module
 
 import error
 import io
-import feed/timeline { Event, Refusal }
+import feed/timeline { Event, Refusal, Timeline }
 import recorder/flight_log { Recorder }
 import ./crash { Crash }
 import ./job_file
@@ -110,11 +110,29 @@ fn print_row(recorder: Recorder, index: Int) fails io.Error {
 pub fn print_report(log_folder: Path) fails error.Error | io.Error {
   claim never uses files except [files.read]
 
+  // It prints each row of the history that this log replays to, and then the ending.
+  claim if succeeds {
+    any flight_log.replay(folder) returned history {
+      folder == log_folder and io.printed() == all_rows(history) + report.ending(history).bytes
+    }
+  }
+
+  // A log that can't be replayed gets no part of a report.
+  claim before print_rows(_) { flight_log.replay returned _ }
+
   history = flight_log.replay(log_folder) catch error.Error(e) { fail log_error(log_folder, e) }
-  io.with_stdout(add => {
-    for index in 0..history.events.size { add(report.row(history, index)) }
-    add(report.ending(history))
-  })
+  print_rows(history)
+  io.with_stdout(add => add(report.ending(history)))
+}
+
+fn print_rows(history: Timeline) fails io.Error {
+  claim if succeeds { io.printed() == all_rows(history) }
+
+  io.with_stdout(add => for index in 0..history.events.size { add(report.row(history, index)) })
+}
+
+spec fn all_rows(history: Timeline) -> [u8] {
+  range_list(0, history.events.size).flat_map(index => report.row(history, index).bytes)
 }
 
 fn read_job(path: Path) -> List<Event> fails error.Error | io.Error {

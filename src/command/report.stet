@@ -21,8 +21,18 @@ internal fn row(history: Timeline, index: Int) -> Text {
   if index == 0 { heading(state) + line } else { line }
 }
 
+// The rows of a history that was cut short are those of the whole one, byte for byte.
+pub proof fn cut_short_rows_match(whole: Timeline, cut: Timeline, index: Int) {
+  require whole.events.starts_with(cut.events), 0 <= index < cut.events.size
+
+  claim row(cut, index) == row(whole, index)
+}
+
 // Returns what goes below the last row, which is nothing if the job ran to its end.
 internal fn ending(history: Timeline) -> Str {
+  // A report that's cut short never passes for a whole one.
+  claim result.is_empty() == (history.events.last() is some(:end_job))
+
   if history.events.is_empty() { return "The log has no records.\n" }
   if history.has_ended() { "" } else { "The log stops here, before the end of the job.\n" }
 }
