@@ -118,7 +118,8 @@ pub fn print_report(log_folder: Path) fails error.Error | io.Error {
   }
 
   // A log that can't be replayed gets no part of a report.
-  claim before print_rows(_) { flight_log.replay returned _ }
+  claim before io.with_stdout(_) { flight_log.replay returned _ }
+  claim never uses Stdout except [io.with_stdout]
 
   history = flight_log.replay(log_folder) catch error.Error(e) { fail log_error(log_folder, e) }
   print_rows(history)

@@ -111,12 +111,18 @@ test "a log that has lost its end keeps each record before the cut" {
 
   wal.ended(recorder.log)
   contents = written("log/flight.0")
-  size = each(sizes[0]..=contents.size)
+  size = each(0..=contents.size)
   Fs.files["log/flight.0"] = contents[..size]
+  events = events_unless_damaged()
+
+  // A cut in the file's heading is damage.
+  if size < sizes[0] {
+    expect events is none
+    return
+  }
 
   // Each record is followed by a note that it was synced, and is whole without it.
   count = sizes.count(confirmed => confirmed <= size) - 1
-  events = events_unless_damaged()
   expect events == job[..count] or (size > sizes[count] and events == job[..count + 1])
 }
 
