@@ -71,6 +71,7 @@ pub fn replay_rebuilds_history(history: Timeline, log: [List<u8>], surviving: Si
 
   var replayed = Timeline()
   for at, saved in log[..surviving] {
+    // Each record is accepted, since it was written after just the events that have been replayed.
     invariant if is_log_of(log, history.events) { replayed.events == history.events[..at] }
 
     if not replay(edit replayed, saved) { return false }
