@@ -28,7 +28,9 @@
 - A hold stays in force through turns and block starts. Holds don't nest, and a resume with no hold
   is logged but changes nothing.
 - A log holds one job. A run is refused if the log isn't the beginning of its job, or if another run
-  has the log open. A report can be read during a run.
+  has the log open. A report can be read during a run, even one that's recovering the log.
+- Recovering from a torn or unsynced record takes room for a copy of the log. Without it, a run is
+  refused and prints no rows, but a report still works.
 - A report may include one record more than was confirmed, if that one reached the file whole.
 - A torn last record is dropped, and the next run keeps its bytes in flight.torn. A log file that has
   lost its end looks the same. Damage inside the log is an error, and no report is printed.
