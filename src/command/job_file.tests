@@ -28,6 +28,11 @@ test "comments, blank lines, spacing, CR LF and a byte-order mark are ignored" {
     == [start, :turn_knob(80), :hold, :end_job]
 }
 
+test "a comment ends with its line, even if that ends with CR alone" {
+  expect parse("machine max-feed 3000 knob-range 10 150 # mill\rknob 80\rhold\r")
+    == [start, :turn_knob(80), :hold, :end_job]
+}
+
 test "a job needs one machine, before anything else" {
   expect mistake_in("") == (1, :no_machine)
   expect mistake_in("# bracket\nN10 F100\n") == (2, :no_machine)
