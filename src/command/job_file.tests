@@ -1,7 +1,7 @@
 const machine_line = "machine max-feed 3000 knob-range 10 150\n"
 const start: Event = :start_job(Machine { max_feed: 3000, knob: KnobRange { low: 10, high: 150 } })
 
-fn mistake_in(text: Str) -> (Int, Problem)? {
+fn mistake_in(text: [u8]) -> (Int, Problem)? {
   _ = parse(text) catch mistake { return (mistake.line_number, mistake.problem) }
   none
 }
@@ -31,6 +31,50 @@ test "comments, blank lines, spacing, CR LF and a byte-order mark are ignored" {
 test "a comment ends with its line, even if that ends with CR alone" {
   expect parse("machine max-feed 3000 knob-range 10 150 # mill\rknob 80\rhold\r")
     == [start, :turn_knob(80), :hold, :end_job]
+}
+
+table LineEnd | characters: Str {
+  lf          | "\n"
+  cr_lf       | "\r\n"
+  cr          | "\r"
+}
+
+// What may surround a line's words. A comment can have any bytes that don't end the line.
+data Layout { is_indented: Bool, comment: List<u8>?, end: LineEnd }
+
+fn Layout.line(self, words: Str) -> List<u8> {
+  var line = concat([if @is_indented { " \t" } else { "" }, words])
+  if @comment is some(comment) {
+    line.push('#')
+    line.extend(comment.filter(byte => byte is not '\r' | '\n'))
+  }
+
+  concat([line, @end.characters])
+}
+
+table Line | words: Str  | event: Event? {
+  blank    | ""          | none
+  block    | "N10 F1200" | :start_block(Block { number: 10, programmed_feed: 1200 })
+  knob     | "knob 80"   | :turn_knob(80)
+  hold     | "hold"      | :hold
+  resume   | "resume"    | :resume
+}
+
+test "however a job is laid out, every line is read, and a mistake has its own line's number" (
+  first: Layout,
+  rest: List<(Line, Layout)>,
+) {
+  var text = first.line(machine_line.trim_end()), line_count = 1
+  for (line, layout) in rest {
+    written = layout.line(line.words)
+
+    // An LF straight after a CR ends the same line.
+    if not (text.ends_with("\r") and written.starts_with("\n")) { line_count += 1 }
+    text.extend(written)
+  }
+
+  expect parse(text) == [start] + rest.filter_map(((line, _)) => line.event) + [:end_job]
+  expect mistake_in(concat([text, "stop"])) == (line_count + 1, :unknown_line)
 }
 
 test "a job needs one machine, before anything else" {
