@@ -22,6 +22,7 @@
 6. The override is always within the knob's range.
 
 ## Other rules
+- A line of a job file ends with LF, CR LF or CR, and a comment ends with its line.
 - A job starts with the knob at 100%, or at the nearer end if its range leaves that out.
 - The feed is zero before the first block, and after the job's end.
 - Block numbers may repeat or go backward, as in a loop. Each start is a block of its own.

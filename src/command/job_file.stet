@@ -23,7 +23,7 @@ internal fn parse(text: [u8]) -> List<Event> fails Mistake {
   }
 
   var job = Timeline(), line_number = 0
-  for line in (text.strip_prefix("\u{feff}") else text).split('\n') {
+  for line in with_plain_line_ends(text.strip_prefix("\u{feff}") else text).split('\n') {
     line_number += 1
     words = line.cut('#').0.words().list()
     if words.is_empty() { continue }
@@ -38,6 +38,9 @@ internal fn parse(text: [u8]) -> List<Event> fails Mistake {
 
   job.events
 }
+
+// A line may end with LF, CR LF or CR.
+fn with_plain_line_ends(text: [u8]) -> List<u8> { text.replace("\r\n", "\n").replace("\r", "\n") }
 
 fn parse_event(words: [[u8]]) -> Event fails Problem {
   match words {
