@@ -145,6 +145,21 @@ test "after a crash at any point, replay matches the report without one" with sc
   })
 }
 
+// Its records are as long as any can be, so its log soon outgrows the room that it began with.
+fn long_job() -> Text {
+  "machine max-feed 3000 knob-range 0 150\n"
+    + "N{Int.max_value()} F{Int.max_value()}\n".repeat(1200)
+}
+
+test "a record that outgrows the log's file is torn like any other" with scenarios {
+  with_tool(() => {
+    write_file("job", long_job())
+    expect run_command("run job --log log --crash-at 1189 --crash-point torn").exit_code == 3
+    expect run_command("run job --log log").exit_code == 0
+    expect read_file_bytes("log/flight.torn") is not none
+  })
+}
+
 test "a crash that could never happen is refused" with scenarios {
   with_tool(() => {
     expect run_command("run job --log log --crash-at 11")
