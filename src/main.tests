@@ -1,6 +1,10 @@
 // These tests run the real main on a simulated machine.
 import sim
+import system { FakeDisk }
 import tasks
+import feed/machine { KnobRange, Machine }
+import feed/timeline { Block }
+import recorder/flight_log
 import server/scenarios {
   CommandResult, check_all_or_nothing, check_concurrent, read_file_bytes, run_command,
   start_command, write_file,
@@ -120,40 +124,74 @@ fn cut_report(whole: Str, count: Int) -> Text {
   if rows == whole { rows } else { rows + stops_here }
 }
 
-test "after a crash at any point, replay matches the report without one" with scenarios {
-  record = each(1..=10)
-  point = each(crash.Point.all)
+// Crashes a first run of the job, whose report is `whole`, and then replays it and carries it on.
+fn check_crash(whole: Str, record: Int, point: crash.Point) {
   confirmed = if point is :after { record } else { record - 1 }
 
   // The disk still takes what a dead recorder had written.
   surviving = if point is :unsynced { record } else { confirmed }
-  with_tool(() => {
-    expect run_command("run job --log log --crash-at {record} --crash-point {point.name}")
-      == CommandResult {
-        exit_code: 3,
-        stdout: first_rows(bracket_report, confirmed),
-        stderr: new_log_notice + "knobrec: injected a crash {point.description} record {record}\n",
-      }
+  expect run_command("run job --log log --crash-at {record} --crash-point {point.name}")
+    == CommandResult {
+      exit_code: 3,
+      stdout: first_rows(whole, confirmed),
+      stderr: new_log_notice + "knobrec: injected a crash {point.description} record {record}\n",
+    }
 
-    expect run_command("report --log log")
-      == CommandResult { stdout: cut_report(bracket_report, surviving) }
+  expect run_command("report --log log") == CommandResult { stdout: cut_report(whole, surviving) }
 
-    resumed = run_command("run job --log log")
-    expect resumed.exit_code == 0 and resumed.stdout == bracket_report
-    expect resumed.stderr.contains("flight.torn") == (point is :torn)
-    expect run_command("report --log log") == CommandResult { stdout: bracket_report }
-  })
+  resumed = run_command("run job --log log")
+  expect resumed.exit_code == 0 and resumed.stdout == whole
+  expect resumed.stderr.contains("flight.torn") == (point is :torn)
+  expect run_command("report --log log") == CommandResult { stdout: whole }
 }
 
-// Its records are as long as any can be, so its log soon outgrows the room that it began with.
-fn long_job() -> Text {
+test "after a crash at any point, replay matches the report without one" with scenarios {
+  record = each(1..=10)
+  point = each(crash.Point.all)
+  with_tool(() => check_crash(bracket_report, record, point))
+}
+
+// A job that starts this block over and over.
+fn long_job(block: Block, count: Size) -> Text {
   "machine max-feed 3000 knob-range 0 150\n"
-    + "N{Int.max_value()} F{Int.max_value()}\n".repeat(1200)
+    + "N{block.number} F{block.programmed_feed}\n".repeat(count)
+}
+
+const widest_block = Block { number: Int.max_value(), programmed_feed: Int.max_value() }
+
+// Returns the numbers of the records at which a long job's log takes more room on the disk.
+fn growing_records(block: Block, count: Size) -> List<Int> {
+  var records: List<Int> = []
+  with Fs, Disk, FileInfo, FileControl = FakeDisk.new() {
+    var recorder = flight_log.open("log")
+    recorder.record(:start_job(Machine { max_feed: 3000, knob: KnobRange { low: 0, high: 150 } }))
+    for record in 2..count + 2 {
+      size = io.stat("log/flight.0")?.size
+      recorder.record(:start_block(block))
+      if io.stat("log/flight.0")?.size != size { records.push(record) }
+    }
+  }
+
+  records
+}
+
+test "a crash is the same at each record that makes the log's file grow" with scenarios {
+  // A file may grow before a record is written or after it, depending on how the records fall.
+  (block, count) = each((widest_block, 1200), (Block { number: 10, programmed_feed: 1200 }, 2000))
+  records = growing_records(block, count)
+  expect not records.is_empty()
+
+  record = each(records)
+  point = each(crash.Point.all)
+  with_tool(() => {
+    write_file("job", long_job(block, count))
+    check_crash(run_command("run job --log whole").stdout, record, point)
+  })
 }
 
 test "a record that outgrows the log's file is torn like any other" with scenarios {
   with_tool(() => {
-    write_file("job", long_job())
+    write_file("job", long_job(widest_block, 1200))
     expect run_command("run job --log log --crash-at 1189 --crash-point torn").exit_code == 3
     expect run_command("run job --log log").exit_code == 0
     expect read_file_bytes("log/flight.torn") is not none
