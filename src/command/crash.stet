@@ -28,6 +28,9 @@ internal fn Crash.now(self) -> never {
 // With a Crash as the disk, the log's own write or sync is where the program ends.
 pub Crash is Disk {
   fn write_at(self, file: OpenFile, at: Int, data: [u8]) -> Disk.write_at {
+    // The log may first make room for the record, by writing zeros.
+    if data.all(byte => byte == 0) { return Disk.write_at(file, at, data) }
+
     match @point {
       :before => @now()
       :torn => {
