@@ -1,3 +1,4 @@
+import file_details
 import system { FakeDisk }
 import feed/machine { KnobRange, Machine }
 import feed/timeline { Block }
@@ -124,6 +125,18 @@ test "a log that has lost its end keeps each record before the cut" {
   // Each record is followed by a note that it was synced, and is whole without it.
   count = sizes.count(confirmed => confirmed <= size) - 1
   expect events == job[..count] or (size > sizes[count] and events == job[..count + 1])
+}
+
+test "a link that leads nowhere is a lost file like any other" {
+  records_path = log_whole_job(is_recovered: each(false, true))
+  name = each("flight.0", "flight.1")
+  io.remove("log/{name}")
+  file_details.make_symlink("gone", "log/{name}")
+  if records_path == "log/{name}" {
+    expect replay("log") fails error.Error { cause: :damaged, .. }
+  } else {
+    expect events_unless_damaged() == job
+  }
 }
 
 type Damage = zeroed | removed | repeated | replaced(List<u8>)
