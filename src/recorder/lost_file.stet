@@ -13,17 +13,20 @@ internal data EmptyIfMissing { file_name: Text? }
 // Returns the name of the file that this log has lost, or none if it has both files or neither.
 internal fn find(folder: Path, log_name: Str) -> Text? fails io.Error {
   (first, second) = ("{log_name}.0", "{log_name}.1")
-  match (io.exists("{folder}/{first}"), io.exists("{folder}/{second}")) {
+  match (is_there("{folder}/{first}"), is_there("{folder}/{second}")) {
     (true, false) => second
     (false, true) => first
     else => none
   }
 }
 
+// A link that leads nowhere can't be opened, so it doesn't count.
+fn is_there(file: Path) -> Bool fails io.Error { io.stat(file) is not none }
+
 // Fails with :busy if a recorder has made the lost file anew. It may have moved the records there,
 // so a read that took that file as empty can't be trusted, whether it failed or not.
 internal fn check_still_lost(folder: Path, lost: Text?) fails error.Error | io.Error {
-  if lost is some(name) and io.exists("{folder}/{name}") {
+  if lost is some(name) and is_there("{folder}/{name}") {
     fail error.failed("the log was recovered as it was being read", :busy, :app)
   }
 }
