@@ -139,6 +139,23 @@ test "a link that leads nowhere is a lost file like any other" {
   }
 }
 
+test "a failed read is an error, and isn't taken for the log's end or for no log" {
+  _ = log_whole_job(is_recovered: true)
+  has_spare = each(true, false)
+  if not has_spare { io.remove("log/flight.0") }
+
+  call = each(0..=60)
+  Fs.failing_calls = [call]
+  events: List<Event>? = replay("log").events catch e {
+    expect e is not error.Error { cause: :missing | :damaged, .. }
+    none
+  }
+
+  expect events is none or events == job
+  if call == 0 { expect events is none and Fs.failing_calls.is_empty() }
+  if call == 60 { expect not Fs.failing_calls.is_empty() }  // So no call was left out.
+}
+
 type Damage = zeroed | removed | repeated | replaced(List<u8>)
 
 test "no damage to a run of bytes is replayed as other events" (
