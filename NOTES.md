@@ -10,6 +10,15 @@
   mistake in the job, which is refused before anything is logged.
 - **Which block does a turn belong to before the first block has started?** None. It sets the
   override that the first block starts with, but isn't attributed to that block.
+- **Should a log that has lost its end be an error?** If its end is cut off or overwritten, however
+  much of it, the log looks like one that a crash left. A report gives the earlier rows, says that
+  the log stops there, and exits with 0, though confirmed records are gone. Telling the two apart
+  would take a count in another file, with a second sync for each record, or just at the job's end.
+- **May a job be changed after a crash?** It may, beyond the last logged record, since a log holds
+  only what has happened. The report doesn't show that it was changed. To refuse it, the first
+  record would need a fingerprint of the whole job.
+- **Should a job file say where it ends?** It doesn't, so one that was cut short can run as a
+  shorter job, with `F2500` read as `F250`. A required last line would catch that.
 
 ## Rules that must always hold
 1. The feed shown for a block is its programmed feed times the override percentage, rounded down,
@@ -36,5 +45,5 @@
 - A torn last record is dropped, and the next run keeps its bytes in flight.torn. A log file that has
   lost its end looks the same. Damage inside the log is an error, and no report is printed.
 - A log is two files, flight.0 and flight.1. One has the records, and the other is a spare. Losing
-  the spare loses nothing, and losing the other is damage.
+  the spare loses nothing, and losing the other is damage. A broken link counts as a lost file.
 - A crash is refused if its record is past the job's end, or is already in the log.
