@@ -1,24 +1,10 @@
 # Notes
 
 ## Open questions about the spec
-- **What is "the" feed of a block whose knob was turned, or that was held, part of the way through?**
-  One number would hide what the engineer is looking for. So the report gives a block's feed at its
-  start, and again after each turn, hold and resume within it.
-- **What is the knob's range, and the machine's maximum?** The spec gives no numbers, so each job
-  states them, and they're logged with it.
-- **What if a job turns the knob past its range?** A real knob can't go there, so it's taken as a
-  mistake in the job, which is refused before anything is logged.
-- **Which block does a turn belong to before the first block has started?** None. It sets the
-  override that the first block starts with, but isn't attributed to that block.
 - **Should a log that has lost its end be an error?** If its end is cut off or overwritten, however
   much of it, the log looks like one that a crash left. A report gives the earlier rows, says that
   the log stops there, and exits with 0, though confirmed records are gone. Telling the two apart
   would take a count in another file, with a second sync for each record, or just at the job's end.
-- **May a job be changed after a crash?** It may, beyond the last logged record, since a log holds
-  only what has happened. The report doesn't show that it was changed. To refuse it, the first
-  record would need a fingerprint of the whole job.
-- **Should a job file say where it ends?** It doesn't, so one that was cut short can run as a
-  shorter job, with `F2500` read as `F250`. A required last line would catch that.
 
 ## Rules that must always hold
 1. The feed shown for a block is its programmed feed times the override percentage, rounded down,
@@ -31,6 +17,12 @@
 6. The override is always within the knob's range.
 
 ## Other rules
+- A block has a row for its start, and another for each turn, hold and resume within it.
+- Each job states its machine's maximum feed and knob range, and they're logged with it.
+- A job that turns the knob past its range is refused before anything is logged.
+- A turn before the first block belongs to no block. It sets the override that the first starts with.
+- After a crash, a job may be changed beyond its last logged record. The report doesn't show that.
+- A job file needs no last line, so one that was cut short can run as a shorter job.
 - A line of a job file ends with LF, CR LF or CR, and a comment ends with its line.
 - A job starts with the knob at 100%, or at the nearer end if its range leaves that out.
 - The feed is zero before the first block, and after the job's end.
