@@ -100,7 +100,7 @@ pub fn replay(folder: Path) -> Timeline fails error.Error | io.Error
 fn read_once(folder: Path) -> Timeline fails error.Error | io.Error {
   lost = lost_file.find(folder, log_name)
   var history = Timeline()
-  with Disk = EmptyIfMissing { file_name: lost } {
+  with Disk = EmptyIfMissing { folder, file_name: lost } {
     wal.read(folder, log_name, saved => records.replay(edit history, saved))
   } catch e {
     lost_file.check_still_lost(folder, lost)

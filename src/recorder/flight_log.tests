@@ -139,6 +139,16 @@ test "a link that leads nowhere is a lost file like any other" {
   }
 }
 
+test "a log with a lost file is read without opening anything outside its folder" {
+  _ = log_whole_job(is_recovered: false)
+  io.remove("log/flight.1")
+  earlier_calls = Disk.open.calls.size
+  expect replay("log").events == job
+  for call in Disk.open.calls[earlier_calls..] {
+    expect call.args.at is :path(path) and path.display().cut('/').0 == "log"
+  }
+}
+
 test "a failed read is an error, and isn't taken for the log's end or for no log" {
   _ = log_whole_job(is_recovered: true)
   has_spare = each(true, false)

@@ -5,10 +5,11 @@
 // damage. But to read one, it needs both files, and takes a log with only one for no log at all.
 import error
 import io
-import system { At, FileAccess, OpenMode }
+import system { At, FileAccess, FileId, OpenFile, OpenMode }
 
 // With this as the disk, files open only to be read, and the named one is empty if it isn't there.
-internal data EmptyIfMissing { file_name: Text? }
+// Only a real open gives a handle, so the folder's own stands in for it.
+internal data EmptyIfMissing { folder: Path, file_name: Text?, stand_in: FileId? = none }
 
 // Returns the name of the file that this log has lost, or none if it has both files or neither.
 internal fn find(folder: Path, log_name: Str) -> Text? fails io.Error {
@@ -32,20 +33,30 @@ internal fn check_still_lost(folder: Path, lost: Text?) fails error.Error | io.E
 }
 
 pub EmptyIfMissing is Disk {
-  fn open(self, at: At, _mode: OpenMode, access: FileAccess) -> Disk.open {
+  fn open(edit self, at: At, _mode: OpenMode, access: FileAccess) -> Disk.open {
     opened = Disk.open(at, :read, access)
     if opened is :failed(:missing)
         and at is :path(path)
         and @file_name is some(name)
         and path.display().ends_with("/{name}") {
-      return Disk.open(:path("/dev/null"), :read, access)
+      stand_in = Disk.open(:path(@folder), :read, access)
+      if stand_in is :ok(handle) { @stand_in = handle.id() }
+      return stand_in
     }
 
     opened
   }
 
+  fn size(self, file: OpenFile) -> Disk.size {
+    if @stand_in == file.id() { :ok(0) } else { Disk.size(file) }
+  }
+
+  fn read_at(self, file: OpenFile, at: Int, edit into: [u8]) -> Disk.read_at {
+    if @stand_in == file.id() { :ok(0) } else { Disk.read_at(file, at, edit into) }
+  }
+
   forward open_like, open_to_change, open_above, save_target, draft, draft_in_turn, draft_like
-  forward create_to_replace, publish, copy_range, read_at, read_at_yielding, write_at, sync
-  forward sync_yielding, resize, reserve, truncate_and_reopen, size, stat_file, lock, is_locked
+  forward create_to_replace, publish, copy_range, read_at_yielding, write_at, sync
+  forward sync_yielding, resize, reserve, truncate_and_reopen, stat_file, lock, is_locked
   forward sync_parent, unlink, keep_open, free_space, close, real_path
 }
