@@ -323,8 +323,8 @@ test "damage inside the log is reported, and not replayed as other feeds" with s
     saved[100] ^= 1
     write_file("log/flight.0", saved)
 
-    result = run_command(each("report --log log", "run job --log log"))
-    expect result.exit_code == 1 and result.stdout == "" and result.stderr.contains("damaged")
+    expect run_command(each("report --log log", "run job --log log"))
+      == failure("the log in log is damaged")
   })
 }
 
