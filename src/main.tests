@@ -363,13 +363,41 @@ test "a log that has lost the file with its records is damaged, and isn't begun 
     saved = read_file_bytes(current) else panic("a run makes this file")
     scenarios.remove_file(current)
     for command in ["report --log log", "run job --log log", "run job --log log"] {
-      result = run_command(command)
-      expect result.exit_code == 1 and result.stdout == "" and result.stderr.contains("damaged")
+      expect run_command(command) == failure("the log in log is damaged")
     }
 
     write_file(current, saved)
     expect run_command("report --log log")
       == CommandResult { stdout: cut_report(bracket_report, 6) }
+  })
+}
+
+fn log_file(path: Str) -> List<u8> { read_file_bytes(path) else panic("a run makes this file") }
+
+// Each offset is in the file's heading or in a record that others follow.
+type Offset = Int where 0 <= it < 190
+type HeadingSize = Int where 0 <= it < 14
+type Damage = changed_byte(Offset) | cut_heading(HeadingSize) | written_over(Text)
+
+fn inflict(damage: Damage, path: Str) {
+  var contents = log_file(path)
+  match damage {
+    :changed_byte(at) => contents[at] ^= 0x55
+    :cut_heading(size) => contents.truncate(size)
+    :written_over(text) => contents = concat(["not a log: ", text])
+  }
+
+  write_file(path, contents)
+}
+
+test "both commands say the same few words of any damage" (damage: Damage, is_recovered: Bool)
+    with scenarios {
+  with_tool(() => {
+    (current, _) = log_six_records(is_recovered)
+    inflict(damage, current)
+    for command in ["report --log log", "run job --log log"] {
+      expect run_command(command) == failure("the log in log is damaged")
+    }
   })
 }
 
