@@ -147,6 +147,7 @@ fn log_error(folder: Path, cause: error.Error) -> error.Error {
   match cause.cause {
     :missing => error.other("there's no log in {folder}")
     :busy => error.other("the log in {folder} is in use by another run")
+    :damaged => error.other("the log in {folder} is damaged")
     else => error.with_context(cause, "opening the log in {folder}")
   }
 }
