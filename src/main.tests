@@ -529,3 +529,42 @@ test "with no room for a record, a run prints only the rows before it" with scen
     expect run_command("run job --log log").stdout == bracket_report
   })
 }
+
+fn all_files() -> Map<Text, List<u8>> { scenarios.main_host().edit_disk(disk => disk.files) }
+
+// Checks that a run is refused with this message, and that it changes and adds no file.
+fn check_refused(command: Str, message: Str) {
+  before = all_files()
+  expect run_command(command) == failure(message)
+  expect all_files() == before
+}
+
+const different_job = "the log in log holds a different job"
+
+test "a different job leaves a torn log as it is" with scenarios {
+  with_tool(() => {
+    _ = run_command("run job --log log --crash-at 7 --crash-point torn")
+    write_file("other", bracket_job.replace("knob 80", "knob 70"))
+    check_refused("run other --log log", different_job)
+    expect run_command("report --log log")
+      == CommandResult { stdout: cut_report(bracket_report, 6) }
+  })
+}
+
+// Copies in the file of a log that has been recovered, which makes it the newer of the two.
+fn copy_in_foreign_spare() {
+  write_file("foreign", bracket_job.replace("3000", "2500"))
+  _ = run_command("run foreign --log elsewhere --crash-at 4 --crash-point torn")
+  _ = run_command("run foreign --log elsewhere")
+  write_file("log/flight.1", log_file("elsewhere/flight.1"))
+}
+
+test "a run that's refused for another log's spare keeps its own job's records" with scenarios {
+  with_tool(() => {
+    _ = run_command("run job --log log")
+    copy_in_foreign_spare()
+    check_refused("run job --log log", different_job)
+    scenarios.remove_file("log/flight.1")
+    expect run_command("report --log log") == CommandResult { stdout: bracket_report }
+  })
+}
