@@ -568,3 +568,64 @@ test "a run that's refused for another log's spare keeps its own job's records" 
     expect run_command("report --log log") == CommandResult { stdout: bracket_report }
   })
 }
+
+type Reason = different_job | crash_is_logged | damaged(Damage) | lost_records
+
+test "whatever state a log is in, a run that's refused for what it holds changes nothing" (
+  reason: Reason,
+  is_recovered: Bool,
+  last_crash: crash.Point,
+  loses_power: Bool,
+  has_spare: Bool,
+) with scenarios {
+  with_tool(() => {
+    (current, spare) = log_six_records(is_recovered)
+    _ = run_command("run job --log log --crash-at 8 --crash-point {last_crash.name}")
+    if loses_power { scenarios.power_loss() }
+    if not has_spare { scenarios.remove_file(spare) }
+
+    match reason {
+      :different_job => {
+        write_file("other", bracket_job.replace("knob 75", "knob 70"))
+        check_refused("run other --log log", different_job)
+      }
+      :crash_is_logged => check_refused(
+        "run job --log log --crash-at 7",
+        "can't crash at record 7, since it's already in the log",
+      )
+      :damaged(damage) => {
+        inflict(damage, current)
+        check_refused("run job --log log", "the log in log is damaged")
+      }
+      :lost_records => {
+        if not has_spare { return }  // With neither file, there's no log to refuse a run for.
+        scenarios.remove_file(current)
+        check_refused("run job --log log", "the log in log is damaged")
+      }
+    }
+  })
+}
+
+test "a run that's refused changes nothing, whenever another run tears the log" with scenarios {
+  has_log = each(false, true)
+  operation = each(1..=120)
+  with_tool(() => {
+    write_file("other", bracket_job.replace("knob 80", "knob 70"))
+    if has_log { _ = run_command("run job --log log --crash-at 2") }
+    (other, left_by_rival) = sim.pause_at_file_operation(
+      operation,
+      1m,
+      () => run_command("run other --log log --crash-at 3 --crash-point before"),
+      _ => {
+        _ = run_command("run job --log log --crash-at 5 --crash-point torn")
+        all_files()
+      },
+    )
+
+    if operation == 120 { expect left_by_rival is none }  // So no operation was left out.
+    if other.exit_code != 3 {
+      expect other == failure(different_job)
+      expect all_files() == left_by_rival
+    }
+  })
+}
