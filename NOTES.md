@@ -15,6 +15,7 @@
    confirmed record.
 5. A knob turn belongs to the block that was executing when it was logged, never to a later one.
 6. The override is always within the knob's range.
+7. A run that's refused for what the log holds changes nothing.
 
 ## Other rules
 - A block has a row for its start, and another for each turn, hold and resume within it.

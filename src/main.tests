@@ -163,7 +163,7 @@ const widest_block = Block { number: Int.max_value(), programmed_feed: Int.max_v
 fn growing_records(block: Block, count: Size) -> List<Int> {
   var records: List<Int> = []
   with Fs, Disk, FileInfo, FileControl = FakeDisk.new() {
-    var recorder = flight_log.open("log")
+    var recorder = flight_log.hold("log").open()
     recorder.record(:start_job(Machine { max_feed: 3000, knob: KnobRange { low: 0, high: 150 } }))
     for record in 2..count + 2 {
       size = io.stat("log/flight.0")?.size

@@ -4,7 +4,7 @@ pub module
 import error
 import io
 import feed/timeline { Event, Refusal, Timeline }
-import recorder/flight_log { Recorder }
+import recorder/flight_log { HeldLog, Recorder }
 import ./crash { Crash }
 import ./job_file
 import ./report
@@ -15,14 +15,19 @@ pub fn run(job_path: Path, log_folder: Path, planned: Crash?) fails error.Error 
   // All that it logs or prints is done by one `carry_on`, of this job in this log.
   claim never uses Stdout except [carry_on]
   claim never uses Recorder.record except [carry_on]
-  claim never uses files except [files.read, flight_log.open, Recorder.record]
+  claim never uses files except [files.read, flight_log.hold, HeldLog.open, Recorder.record]
   claim carry_on.calls.size <= 1
   claim if succeeds { carry_on returned _ }
   claim before carry_on(recorder, job, _) {
     (any read_job(path) returned events { path == job_path and events == job })
-      and any flight_log.open(folder) returned opened {
-        folder == log_folder and identical(opened, recorder)
-      }
+      and any HeldLog.open(_) returned opened { identical(opened, recorder) }
+  }
+
+  // The log is opened, which may change it, only once nothing in it stands in the way of this run.
+  claim before HeldLog.open(held) {
+    (any flight_log.hold(folder) returned log { folder == log_folder and identical(log, held) })
+      and (any read_job(_) returned job { job.starts_with(held.replayed.history.events) })
+      and if planned is some(chosen) { chosen.record > held.replayed.history.events.size }
   }
 
   job = read_job(job_path)
@@ -30,9 +35,9 @@ pub fn run(job_path: Path, log_folder: Path, planned: Crash?) fails error.Error 
     fail error.other("can't crash at record {chosen.record}, since the job has only {job.size}")
   }
 
-  var recorder = flight_log.open(log_folder) catch e { fail log_error(log_folder, e) }
-  logged = recorder.history.events.size
-  if logged > job.size or recorder.history.events != job[..logged] {
+  held = flight_log.hold(log_folder) catch e { fail log_error(log_folder, e) }
+  logged = held.replayed.history.events.size
+  if logged > job.size or held.replayed.history.events != job[..logged] {
     fail error.other("the log in {log_folder} holds a different job")
   }
 
@@ -40,6 +45,7 @@ pub fn run(job_path: Path, log_folder: Path, planned: Crash?) fails error.Error 
     fail error.other("can't crash at record {chosen.record}, since it's already in the log")
   }
 
+  var recorder = held.open() catch e { fail log_error(log_folder, e) }
   carry_on(edit recorder, job, planned)
 }
 
@@ -112,8 +118,9 @@ pub fn print_report(log_folder: Path) fails error.Error | io.Error {
 
   // It prints each row of the history that this log replays to, and then the ending.
   claim if succeeds {
-    any flight_log.replay(folder) returned history {
-      folder == log_folder and io.printed() == all_rows(history) + report.ending(history).bytes
+    any flight_log.replay(folder) returned log {
+      folder == log_folder
+        and io.printed() == all_rows(log.history) + report.ending(log.history).bytes
     }
   }
 
@@ -121,9 +128,9 @@ pub fn print_report(log_folder: Path) fails error.Error | io.Error {
   claim before io.with_stdout(_) { flight_log.replay returned _ }
   claim never uses Stdout except [io.with_stdout]
 
-  history = flight_log.replay(log_folder) catch error.Error(e) { fail log_error(log_folder, e) }
-  print_rows(history)
-  io.with_stdout(add => add(report.ending(history)))
+  log = flight_log.replay(log_folder) catch error.Error(e) { fail log_error(log_folder, e) }
+  print_rows(log.history)
+  io.with_stdout(add => add(report.ending(log.history)))
 }
 
 fn print_rows(history: Timeline) fails io.Error {

@@ -16,35 +16,65 @@ const max_reads = 4
 // The records that a recorder replayed, and then those that it appended. Only proofs keep them.
 type Confirmed = ProofOnly<List<List<u8>>>
 
+// What a log holds.
+pub type Replayed { pub readonly history: Timeline, confirmed: Confirmed }
+  claim records.is_log_of(@confirmed, @history.events)
+
+// A log that has been read but not changed, and that no other recorder can change meanwhile.
+pub unique type HeldLog { folder: Path, lock: io.Lock, pub readonly replayed: Replayed }
+
 // The log never makes a checkpoint, since the report needs every record.
 pub unique type Recorder {
   log: wal.BlockingLog,
+  lock: io.Lock,
   pub readonly history: Timeline,
   confirmed: Confirmed,
 }
   // This is what records.replay_rebuilds_history needs of a log.
   claim records.is_log_of(@confirmed, @history.events)
 
-// Opens the folder's log, or creates it, and replays what's there. Only one recorder can have a log
-// open at a time.
-pub fn open(folder: Path) -> Recorder fails error.Error {
+// Keeps other recorders out of the folder, and reads its log, if it has one. Opening a log rewrites
+// its files, so a run decides from this whether to go ahead.
+pub fn hold(folder: Path) -> HeldLog fails error.Error {
+  claim never uses files except [files.read, io.lock, io.make_private_folders]
+
+  {
+    // The lock is on the folder, since a lock file would be one more file in it.
+    if io.stat(folder) is none { io.make_private_folders(folder) }
+    lock = io.lock("{folder}/", wait: 0s)
+    replayed = replay(folder) catch error.Error { cause: :missing, .. } {
+      Replayed { history: Timeline(), confirmed: proof_only([]) }
+    }
+
+    HeldLog { folder, lock, replayed }
+  } catch io.Error(e) {
+    fail e.error()
+  }
+}
+
+// Opens the log to add to it. That recovers it after a crash, or creates it if there's none.
+pub fn HeldLog.open(take self) -> Recorder fails error.Error {
+  claim if succeeds { result.history.events == @replayed.history.events }
+
   // The replayed records count as confirmed only if the log says that a restart would replay them.
   claim if succeeds { last wal.BlockingLog.is_ok returned true }
 
-  var history = Timeline()
-  var confirmed: Confirmed = proof_only([])
-  log = wal.open_blocking(folder, log_name, saved => {
-    is_accepted = records.replay(edit history, saved)
-    if is_accepted { note_confirmed(edit confirmed, saved) }
-    is_accepted
+  // These are the records that `hold` replayed, and replaying them again would slow a run down.
+  Replayed { history, confirmed } = take @replayed
+  var count = 0
+  log = wal.open_blocking(@folder, log_name, _ => {
+    count += 1
+    true
   })
+
+  if count != history.events.size { fail error.other("another program has changed it") }
 
   // After a crash, the last record may not be synced until the log has been copied.
   if not log.is_ok() {
     fail error.other("there's no room on the disk to recover the log")
   }
 
-  Recorder { log, history, confirmed }
+  Recorder { log, lock: @lock, history, confirmed }
 }
 
 // Logs an event. If this returns, the record is confirmed, and will survive any crash.
@@ -86,7 +116,7 @@ fn note_confirmed(edit confirmed: Confirmed, saved: [u8]) {
 }
 
 // Rebuilds a job from its log, without changing the log or keeping a recorder out.
-pub fn replay(folder: Path) -> Timeline fails error.Error | io.Error
+pub fn replay(folder: Path) -> Replayed fails error.Error | io.Error
     uses files.read, tasks, Disk.implement {
   // A recorder that recovers the log moves its records to the other file, which spoils a read
   // that's under way.
@@ -97,16 +127,21 @@ pub fn replay(folder: Path) -> Timeline fails error.Error | io.Error
   read_once(folder)
 }
 
-fn read_once(folder: Path) -> Timeline fails error.Error | io.Error {
+fn read_once(folder: Path) -> Replayed fails error.Error | io.Error {
   lost = lost_file.find(folder, log_name)
   var history = Timeline()
+  var confirmed: Confirmed = proof_only([])
   with Disk = EmptyIfMissing { folder, file_name: lost } {
-    wal.read(folder, log_name, saved => records.replay(edit history, saved))
+    wal.read(folder, log_name, saved => {
+      is_accepted = records.replay(edit history, saved)
+      if is_accepted { note_confirmed(edit confirmed, saved) }
+      is_accepted
+    })
   } catch e {
     lost_file.check_still_lost(folder, lost)
     fail e
   }
 
   lost_file.check_still_lost(folder, lost)
-  history
+  Replayed { history, confirmed }
 }

@@ -14,36 +14,48 @@ const job: List<Event> = [
   :end_job,
 ]
 
+// Lets go of the log, as the end of a process does.
+fn Recorder.end(take self) { wal.ended(@log) }
+
 fn recorder_after(count: Int) -> Recorder {
-  var recorder = open("log")
+  var recorder = hold("log").open()
   for event in job[..count] { recorder.record(event) }
   recorder
 }
 
 test "replay rebuilds the states that the recorder had" {
   recorder = recorder_after(each(0..=job.size))
-  expect replay("log").states == recorder.history.states
+  expect replay("log").history.states == recorder.history.states
 }
 
 test "a power cut loses no confirmed record" {
   count = each(1..=job.size)
   _recorder = recorder_after(count)
   Disk.restart(each(0..10))
-  expect replay("log").events == job[..count]
+  expect replay("log").history.events == job[..count]
 }
 
 test "a recorder carries on from the log that another left" {
-  wal.ended(recorder_after(3).log)
-  var recorder = open("log")
+  recorder_after(3).end()
+  var recorder = hold("log").open()
   expect recorder.history.events == job[..3]
   for event in job[3..] { recorder.record(event) }
-  expect replay("log").events == job
+  expect replay("log").history.events == job
+}
+
+test "a log that another program adds to while it's held isn't opened" {
+  recorder_after(2).end()
+  held = hold("log")
+  var intruder = wal.open_blocking("log", log_name, _ => true)
+  intruder.append(records.encode(held.replayed.history, job[2]))
+  wal.ended(intruder)
+  expect held.open() fails error.Error { .. }
 }
 
 test "a refused event isn't logged" {
   var recorder = recorder_after(2)
   expect recorder.record(:turn_knob(151)) fails Refusal.knob_out_of_range
-  expect replay("log").events == job[..2]
+  expect replay("log").history.events == job[..2]
 }
 
 test "an event that couldn't be synced is in neither the history nor the log" {
@@ -51,22 +63,22 @@ test "an event that couldn't be synced is in neither the history nor the log" {
   Disk.sync.answer_next(:failed(:full))
   expect recorder.record(job[2]) fails error.Error { .. }
   expect recorder.history.events == job[..2]
-  expect replay("log").events == job[..2]
+  expect replay("log").history.events == job[..2]
 }
 
 // Logs the whole job, and returns the path of the file that has the records. A log that has been
 // recovered has them in its other file, where the first few are a copy.
 fn log_whole_job(is_recovered: Bool) -> Text {
-  wal.ended(recorder_after(3).log)
+  recorder_after(3).end()
   if is_recovered {
     // Without the note that its last record was synced, the log has to be copied.
     contents = written("log/flight.0")
     Fs.files["log/flight.0"] = contents[..contents.size - 4]
   }
 
-  var recorder = open("log")
+  var recorder = hold("log").open()
   for event in job[3..] { recorder.record(event) }
-  wal.ended(recorder.log)
+  recorder.end()
   expect (written("log/flight.1").size > written("log/flight.0").size) == is_recovered
   if is_recovered { "log/flight.1" } else { "log/flight.0" }
 }
@@ -81,15 +93,18 @@ fn written(path: Str) -> List<u8> {
 // Returns the log's events, or none if it's damaged. A report and a recorder have to agree on that,
 // and a recorder has to leave a damaged log as it is.
 fn events_unless_damaged() -> List<Event>? {
-  replayed: List<Event>? = replay("log").events catch error.Error { cause: :damaged, .. } { none }
+  replayed: List<Event>? = replay("log").history.events catch error.Error { cause: :damaged, .. } {
+    none
+  }
+
   files = Fs.files
-  recorder = open("log") catch error.Error { cause: :damaged, .. } {
+  recorder = hold("log").open() catch error.Error { cause: :damaged, .. } {
     expect replayed is none and Fs.files == files
     return none
   }
 
   expect replayed == recorder.history.events
-  wal.ended(recorder.log)
+  recorder.end()
   replayed
 }
 
@@ -104,13 +119,13 @@ test "a change to any one byte is found, or else loses no record" {
 }
 
 test "a log that has lost its end keeps each record before the cut" {
-  var recorder = open("log"), sizes: List<Int> = [written("log/flight.0").size]
+  var recorder = hold("log").open(), sizes: List<Int> = [written("log/flight.0").size]
   for event in job {
     recorder.record(event)
     sizes.push(written("log/flight.0").size)
   }
 
-  wal.ended(recorder.log)
+  recorder.end()
   contents = written("log/flight.0")
   size = each(0..=contents.size)
   Fs.files["log/flight.0"] = contents[..size]
@@ -143,7 +158,7 @@ test "a log with a lost file is read without opening anything outside its folder
   _ = log_whole_job(is_recovered: false)
   io.remove("log/flight.1")
   earlier_calls = Disk.open.calls.size
-  expect replay("log").events == job
+  expect replay("log").history.events == job
   for call in Disk.open.calls[earlier_calls..] {
     expect call.args.at is :path(path) and path.display().cut('/').0 == "log"
   }
@@ -156,7 +171,7 @@ test "a failed read is an error, and isn't taken for the log's end or for no log
 
   call = each(0..=60)
   Fs.failing_calls = [call]
-  events: List<Event>? = replay("log").events catch e {
+  events: List<Event>? = replay("log").history.events catch e {
     expect e is not error.Error { cause: :missing | :damaged, .. }
     none
   }
@@ -190,14 +205,13 @@ test "no damage to a run of bytes is replayed as other events" (
 }
 
 test "a whole record that can't come next is damage, and isn't skipped" {
-  recorder = recorder_after(2)
+  var recorder = recorder_after(2)
   misplaced = each(
     records.encode(Timeline(), :turn_knob(80)),  // This turn names no block, though N10 has begun.
     records.encode(recorder.history, :turn_knob(151)),
     records.encode(recorder.history, job[0]),
   )
-  var log = recorder.log
-  log.append(misplaced)
-  wal.ended(log)
+  recorder.log.append(misplaced)
+  recorder.end()
   expect events_unless_damaged() is none
 }
