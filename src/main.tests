@@ -629,3 +629,47 @@ test "a run that's refused changes nothing, whenever another run tears the log" 
     }
   })
 }
+
+const lost_end = "The log has lost its end: confirmed records are missing.\n"
+
+// Checks that both commands say that the log has lost its end, after these rows of a report.
+fn check_lost_end(rows: Str) {
+  expect run_command("report --log log") == CommandResult { exit_code: 1, stdout: rows + lost_end }
+  check_refused("run job --log log", "the log in log has lost its end")
+}
+
+type Loss = cut | zeroed | overwritten(u8)
+
+// Loses all of a file from this offset on.
+fn lose_end(path: Str, at: Int, loss: Loss) {
+  contents = log_file(path)
+  tail: List<u8> = match loss {
+    :cut => []
+    :zeroed => List.filled(contents.size - at, u8(0))
+    :overwritten(byte) => List.filled(contents.size - at, byte)
+  }
+
+  write_file(path, contents[..at] + tail)
+}
+
+test "a finished job's log that has lost its end doesn't pass for a crash" with scenarios {
+  loss: Loss = each(:cut, :zeroed)
+  (at, surviving) = each((15, 0), (150, 3))
+  with_tool(() => {
+    _ = run_command("run job --log log")
+    lose_end("log/flight.0", at, loss)
+    check_lost_end(first_rows(bracket_report, surviving))
+
+    write_file("log/flight.0", "not a log\n")
+    check_refused("run job --log log", "the log in log is damaged")
+  })
+}
+
+test "a log that was begun before records were counted has lost nothing" with scenarios {
+  with_tool(() => {
+    write_file("log/flight.0", "\n2184213496 1 \n")
+    write_file("log/flight.1", "\n{"-".repeat(62)}\n")
+    expect run_command("report --log log") == CommandResult { stdout: "The log has no records.\n" }
+    expect run_command("run job --log log") == CommandResult { stdout: bracket_report }
+  })
+}
