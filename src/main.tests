@@ -673,3 +673,96 @@ test "a log that was begun before records were counted has lost nothing" with sc
     expect run_command("run job --log log") == CommandResult { stdout: bracket_report }
   })
 }
+
+// A job of this many records, nearly all of them turns of the knob.
+fn job_of(record_count: Int) -> Text {
+  "machine max-feed 3000 knob-range 0 150\n"
+    + List.filled_by(record_count - 2, turn => "knob {turn % 151}\n").join("")
+}
+
+fn copy_log_files(from: Str, to: Str) {
+  for name in ["flight.0", "flight.1"] { write_file("{to}/{name}", log_file("{from}/{name}")) }
+}
+
+// Returns the report from the log's two files alone, which is all that an older log has.
+fn bare_report() -> CommandResult {
+  copy_log_files(from: "log", to: "bare")
+  run_command("report --log bare")
+}
+
+// Where a file's records end, and the zeros that make room for more begin.
+fn written_size(path: Str) -> Int {
+  (log_file(path).find_last_where(byte => byte != 0) else -1) + 1
+}
+
+type RecordCount = Int where 5 <= it <= 260
+
+test "a loss of any size is noticed after a job's end, and of over 100 records before it" (
+  record_count: RecordCount,
+  is_recovered: Bool,
+  last_crash: crash.Point?,
+  loses_power: Bool,
+  lost_bytes: u16,
+  loss: Loss,
+) with scenarios {
+  with_tool(() => {
+    write_file("job", job_of(record_count))
+    if is_recovered {
+      _ = run_command("run job --log log --crash-at 3 --crash-point torn")
+    }
+
+    crash_options = last_crash.map(point => " --crash-at {record_count} --crash-point {point.name}")
+    printed = run_command("run job --log log{crash_options else ""}").stdout
+    if loses_power { scenarios.power_loss() }
+
+    // The file's heading, and the copy that a recovery made, are in its first 160 bytes.
+    path = if is_recovered { "log/flight.1" } else { "log/flight.0" }
+    size = written_size(path)
+    lose_end(path, size - Int(lost_bytes) % (size - 159), loss)
+    bare = bare_report()
+    rows = bare.stdout.trim_suffix(stops_here)
+    missing = printed.lines().size - rows.lines().size
+    unnoticed = if last_crash is none { 0 } else { 100 }
+
+    expect bare.exit_code == 0
+    report = run_command("report --log log")
+    if missing > unnoticed or (missing > 0 and report != bare) {
+      check_lost_end(rows)
+    } else {
+      expect report == bare
+    }
+  })
+}
+
+// Leaves the log with just this many of the job's records, as a copy that broke off would.
+fn cut_log_to(surviving: Int) {
+  _ = run_command("run job --log short --crash-at {surviving + 1} --crash-point before")
+  copy_log_files(from: "short", to: "log")
+}
+
+test "the loss of 101 confirmed records is noticed, wherever the run crashed" with scenarios {
+  record = each(102, 103, 199, 200, 201, 202, 203, 300, 301, 302)
+  point = each(crash.Point.all)
+  with_tool(() => {
+    write_file("job", job_of(302))
+    printed = run_command("run job --log log --crash-at {record} --crash-point {point.name}").stdout
+    scenarios.power_loss()
+    surviving = (if point is :after { record } else { record - 1 }) - 101
+    cut_log_to(surviving)
+    check_lost_end(first_rows(printed, surviving))
+  })
+}
+
+test "the loss of one record is noticed once a run has exited with 0" with scenarios {
+  earlier_crash: crash.Point? = each(none, :before, :torn, :unsynced, :after)
+  with_tool(() => {
+    if earlier_crash is some(point) {
+      _ = run_command("run job --log log --crash-at 10 --crash-point {point.name}")
+    }
+
+    expect run_command("run job --log log").exit_code == 0
+    scenarios.power_loss()
+    cut_log_to(9)
+    check_lost_end(first_rows(bracket_report, 9))
+  })
+}
