@@ -1,10 +1,11 @@
 # Notes
 
 ## Open questions about the spec
-- **Should a log that has lost its end be an error?** If its end is cut off or overwritten, however
-  much of it, the log looks like one that a crash left. A report gives the earlier rows, says that
-  the log stops there, and exits with 0, though confirmed records are gone. Telling the two apart
-  would take a count in another file, with a second sync for each record, or just at the job's end.
+- **Is a log that's cut within its heading, or within the copy that a recovery made, damaged or short
+  of its end?** It's damaged, as it always was, and gives no rows. The write-ahead log hands over
+  none of such a file. A log that was recovered after record 5,000 has that many in its copy.
+- **Has a folder with a count, but neither of the log's files, lost a log's end?** It has no log, so
+  a run begins a new one there. Otherwise removing both files would no longer start a job afresh.
 
 ## Rules that must always hold
 1. The feed shown for a block is its programmed feed times the override percentage, rounded down,
@@ -16,6 +17,9 @@
 5. A knob turn belongs to the block that was executing when it was logged, never to a later one.
 6. The override is always within the knob's range.
 7. A run that's refused for what the log holds changes nothing.
+8. A log that a crash left is never said to have lost its end, and can always be carried on.
+9. A finished job's log never gives fewer than all of its rows with exit code 0, because its end was
+   cut off or overwritten.
 
 ## Other rules
 - A block has a row for its start, and another for each turn, hold and resume within it.
@@ -35,8 +39,11 @@
 - Recovering from a torn or unsynced record takes room for a copy of the log. Without it, a run is
   refused and prints no rows, but a report still works.
 - A report may include one record more than was confirmed, if that one reached the file whole.
-- A torn last record is dropped, and the next run keeps its bytes in flight.torn. A log file that has
-  lost its end looks the same. Damage inside the log is an error, and no report is printed.
-- A log is two files, flight.0 and flight.1. One has the records, and the other is a spare. Losing
-  the spare loses nothing, and losing the other is damage. A broken link counts as a lost file.
+- A torn last record is dropped, and the next run keeps its bytes in flight.torn.
+- A run that can't save the count, as on a full disk, stops with exit code 1, even if the whole job
+  is logged. Running it again once there's room saves the count.
+- A log that has lost its end is refused as that, even if it also holds a different job.
+- Besides its count, a log is two files, flight.0 and flight.1. One has the records, and the other is
+  a spare. Losing the spare loses nothing, and losing the other is damage. A broken link counts as a
+  lost file.
 - A crash is refused if its record is past the job's end, or is already in the log.

@@ -38,13 +38,14 @@ fn planned_crash(record: crash.RecordNumber?, point: crash.Point?) -> crash.Cras
   crash.Crash { record: try record, point: point else :after }
 }
 
-fn perform(command: Command) {
+// Returns the exit code.
+fn perform(command: Command) -> u8 {
   match command {
-    :run(job, options) => commands.run(
-      job.path(),
-      options.log.path(),
-      planned_crash(options.crash_at, options.crash_point),
-    )
+    :run(job, options) => {
+      planned = planned_crash(options.crash_at, options.crash_point)
+      commands.run(job.path(), options.log.path(), planned)
+      0
+    }
     :report(options) => commands.print_report(options.log.path())
   }
 }
@@ -52,11 +53,9 @@ fn perform(command: Command) {
 fn main() -> u8 {
   command = cli.read<Command>("knobrec") catch e { return cli.report(e) }
   perform(command) catch e {
-    return match e {
+    match e {
       cli.Error(mistake) => cli.report(mistake)
       else => io.report(1, "knobrec: {e}")
     }
   }
-
-  0
 }

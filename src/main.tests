@@ -458,7 +458,7 @@ test "a report and a recovery can overlap in any way" with scenarios {
 
 test "a report at any point in a recovery has every confirmed record" with scenarios {
   has_spare = each(true, false)
-  operation = each(1..=100)
+  operation = each(1..=140)
   with_tool(() => {
     tear_fifth_record(has_spare)
     (_, report) = sim.pause_at_file_operation(
@@ -468,7 +468,7 @@ test "a report at any point in a recovery has every confirmed record" with scena
       _ => run_command("report --log log"),
     )
 
-    if operation == 100 { expect report is none }  // So no operation was left out.
+    if operation == 140 { expect report is none }  // So no operation was left out.
     if report is some(result) {
       expect result == CommandResult { stdout: cut_report(bracket_report, 4) }
     }
@@ -764,5 +764,40 @@ test "the loss of one record is noticed once a run has exited with 0" with scena
     scenarios.power_loss()
     cut_log_to(9)
     check_lost_end(first_rows(bracket_report, 9))
+  })
+}
+
+test "a log whose count is lost or torn reads and carries on as it would have" with scenarios {
+  loss: Loss? = each(none, :cut, :zeroed, :overwritten('9'))
+  at = each(0, 7)
+  has_ended = each(false, true)
+  with_tool(() => {
+    write_file("job", job_of(120))
+    whole = run_command("run job --log whole").stdout
+    _ = run_command(
+      if has_ended { "run job --log log" } else { "run job --log log --crash-at 110" }
+    )
+    match loss {
+      none => scenarios.remove_file("log/flight.count")
+      some(kind) => lose_end("log/flight.count", at, kind)
+    }
+
+    expect run_command("report --log log")
+      == CommandResult { stdout: cut_report(whole, if has_ended { 120 } else { 110 }) }
+    expect run_command("run job --log log") == CommandResult { stdout: whole }
+
+    // That run has counted the records again.
+    cut_log_to(119)
+    check_lost_end(first_rows(whole, 119))
+  })
+}
+
+test "a log that was removed doesn't leave a false alarm for the next" with scenarios {
+  with_tool(() => {
+    _ = run_command("run job --log log")
+    scenarios.remove_file("log/flight.0")
+    scenarios.remove_file("log/flight.1")
+    expect run_command("report --log log") == failure("there's no log in log")
+    check_crash(bracket_report, 4, :after)
   })
 }

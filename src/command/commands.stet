@@ -15,7 +15,7 @@ pub fn run(job_path: Path, log_folder: Path, planned: Crash?) fails error.Error 
   // All that it logs or prints is done by one `carry_on`, of this job in this log.
   claim never uses Stdout except [carry_on]
   claim never uses Recorder.record except [carry_on]
-  claim never uses files except [files.read, flight_log.hold, HeldLog.open, Recorder.record]
+  claim never uses files except [files.read, flight_log.hold, HeldLog.open, carry_on]
   claim carry_on.calls.size <= 1
   claim if succeeds { carry_on returned _ }
   claim before carry_on(recorder, job, _) {
@@ -27,6 +27,7 @@ pub fn run(job_path: Path, log_folder: Path, planned: Crash?) fails error.Error 
   claim before HeldLog.open(held) {
     (any flight_log.hold(folder) returned log { folder == log_folder and identical(log, held) })
       and (any read_job(_) returned job { job.starts_with(held.replayed.history.events) })
+      and held.replayed.history.events.size >= held.replayed.counted
       and if planned is some(chosen) { chosen.record > held.replayed.history.events.size }
   }
 
@@ -36,6 +37,8 @@ pub fn run(job_path: Path, log_folder: Path, planned: Crash?) fails error.Error 
   }
 
   held = flight_log.hold(log_folder) catch e { fail log_error(log_folder, e) }
+  if held.replayed.has_lost_end() { fail error.other("the log in {log_folder} has lost its end") }
+
   logged = held.replayed.history.events.size
   if logged > job.size or held.replayed.history.events != job[..logged] {
     fail error.other("the log in {log_folder} holds a different job")
@@ -65,6 +68,12 @@ fn carry_on(edit recorder: Recorder, job: [Event], planned: Crash?) fails error.
       and Recorder.record.calls.size == job.size - old recorder.history.events.size
   }
 
+  // The saved count is never more than 100 records behind a new one, and at the end it has them
+  // all.
+  claim before Recorder.record(source, _) { source.history.events.size + 1 - source.counted <= 100 }
+  claim if succeeds { recorder.counted == job.size }
+  claim never uses files except [Recorder.record, Recorder.save_count]
+
   // Rows are printed in order, each once, and only when the log has confirmed that many records.
   claim never uses Stdout except [print_row]
   claim before print_row(source, index) {
@@ -79,14 +88,16 @@ fn carry_on(edit recorder: Recorder, job: [Event], planned: Crash?) fails error.
   claim if succeeds { print_row.calls.size == job.size and print_row never failed }
 
   // Only the log or the output can make it fail.
-  claim fails == (Recorder.record failed _ or print_row failed _)
+  claim fails == (Recorder.record failed _ or Recorder.save_count failed _ or print_row failed _)
 
   logged = recorder.history.events.size
   for index, event in job {
     invariant recorder.history.events == job[..max(index, logged)]
     invariant Recorder.record.calls.size == max(index - logged, 0) and print_row.calls.size == index
     invariant Recorder.record never failed and print_row never failed
+    invariant Recorder.save_count never failed
 
+    if index >= logged and recorder.is_count_due() { recorder.save_count() }
     if planned is some(chosen) and chosen.record == index + 1 {
       with Disk = chosen { record(edit recorder, event) }
       print_row(recorder, index)
@@ -96,6 +107,8 @@ fn carry_on(edit recorder: Recorder, job: [Event], planned: Crash?) fails error.
     if index >= logged { record(edit recorder, event) }
     print_row(recorder, index)
   }
+
+  recorder.save_count()
 }
 
 fn record(edit recorder: Recorder, event: Event) fails error.Error {
@@ -112,15 +125,17 @@ fn print_row(recorder: Recorder, index: Int) fails io.Error {
   io.write_stdout(report.row(recorder.history, index))
 }
 
-// Prints the report from the log alone.
-pub fn print_report(log_folder: Path) fails error.Error | io.Error {
+// Prints the report from the log alone, and returns the exit code.
+pub fn print_report(log_folder: Path) -> u8 fails error.Error | io.Error {
   claim never uses files except [files.read]
 
   // It prints each row of the history that this log replays to, and then the ending.
   claim if succeeds {
     any flight_log.replay(folder) returned log {
       folder == log_folder
-        and io.printed() == all_rows(log.history) + report.ending(log.history).bytes
+        and io.printed()
+          == all_rows(log.history) + report.ending(log.history, log.has_lost_end()).bytes
+        and result == if log.history.events.size < log.counted { 1 } else { 0 }
     }
   }
 
@@ -130,7 +145,8 @@ pub fn print_report(log_folder: Path) fails error.Error | io.Error {
 
   log = flight_log.replay(log_folder) catch error.Error(e) { fail log_error(log_folder, e) }
   print_rows(log.history)
-  io.with_stdout(add => add(report.ending(log.history)))
+  io.with_stdout(add => add(report.ending(log.history, log.has_lost_end())))
+  if log.has_lost_end() { 1 } else { 0 }
 }
 
 fn print_rows(history: Timeline) fails io.Error {

@@ -28,10 +28,14 @@ pub proof fn cut_short_rows_match(whole: Timeline, cut: Timeline, index: Int) {
   claim row(cut, index) == row(whole, index)
 }
 
-// Returns what goes below the last row, which is nothing if the job ran to its end.
-internal fn ending(history: Timeline) -> Str {
+// Returns what goes below the last row, which is nothing if the log has the whole job.
+internal fn ending(history: Timeline, has_lost_end: Bool) -> Str {
   // A report that's cut short never passes for a whole one.
-  claim result.is_empty() == (history.events.last() is some(:end_job))
+  claim result.is_empty() == (history.events.last() is some(:end_job) and not has_lost_end)
+
+  if has_lost_end {
+    return "The log has lost its end: confirmed records are missing.\n"
+  }
 
   if history.events.is_empty() { return "The log has no records.\n" }
   if history.has_ended() { "" } else { "The log stops here, before the end of the job.\n" }

@@ -5,6 +5,7 @@ import error
 import io
 import feed/timeline { Event, Refusal, Timeline }
 import server/wal
+import ./count_file
 import ./lost_file { EmptyIfMissing }
 import ./records
 
@@ -13,25 +14,37 @@ const log_name = "flight"
 // A recorder recovers the log only as it opens it, so a second read is nearly always enough.
 const max_reads = 4
 
+// Saving the count takes two syncs, so it may fall this many records behind while a job runs.
+const max_uncounted = 100
+
 // The records that a recorder replayed, and then those that it appended. Only proofs keep them.
 type Confirmed = ProofOnly<List<List<u8>>>
 
-// What a log holds.
-pub type Replayed { pub readonly history: Timeline, confirmed: Confirmed }
+// What a log holds, and how many records its saved count says were confirmed.
+pub type Replayed {
+  pub readonly history: Timeline,
+  pub readonly counted: Size,
+  confirmed: Confirmed,
+}
   claim records.is_log_of(@confirmed, @history.events)
+
+pub fn Replayed.has_lost_end(self) -> Bool { @history.events.size < @counted }
 
 // A log that has been read but not changed, and that no other recorder can change meanwhile.
 pub unique type HeldLog { folder: Path, lock: io.Lock, pub readonly replayed: Replayed }
 
 // The log never makes a checkpoint, since the report needs every record.
 pub unique type Recorder {
+  folder: Path,
   log: wal.BlockingLog,
   lock: io.Lock,
   pub readonly history: Timeline,
+  pub readonly counted: Size,  // This many are known to be in the saved count.
   confirmed: Confirmed,
 }
   // This is what records.replay_rebuilds_history needs of a log.
   claim records.is_log_of(@confirmed, @history.events)
+  claim @counted <= @history.events.size
 
 // Keeps other recorders out of the folder, and reads its log, if it has one. Opening a log rewrites
 // its files, so a run decides from this whether to go ahead.
@@ -43,7 +56,7 @@ pub fn hold(folder: Path) -> HeldLog fails error.Error {
     if io.stat(folder) is none { io.make_private_folders(folder) }
     lock = io.lock("{folder}/", wait: 0s)
     replayed = replay(folder) catch error.Error { cause: :missing, .. } {
-      Replayed { history: Timeline(), confirmed: proof_only([]) }
+      Replayed { history: Timeline(), counted: 0, confirmed: proof_only([]) }
     }
 
     HeldLog { folder, lock, replayed }
@@ -54,27 +67,38 @@ pub fn hold(folder: Path) -> HeldLog fails error.Error {
 
 // Opens the log to add to it. That recovers it after a crash, or creates it if there's none.
 pub fn HeldLog.open(take self) -> Recorder fails error.Error {
+  proved require not @replayed.has_lost_end()
+
   claim if succeeds { result.history.events == @replayed.history.events }
 
   // The replayed records count as confirmed only if the log says that a restart would replay them.
   claim if succeeds { last wal.BlockingLog.is_ok returned true }
 
+  Replayed { history, counted, confirmed } = take @replayed
+
+  // A log that was removed may have left its count, which a new log would fall short of.
+  if counted == 0 {
+    count_file.remove(@folder) catch e { fail e.error() }
+  }
+
   // These are the records that `hold` replayed, and replaying them again would slow a run down.
-  Replayed { history, confirmed } = take @replayed
-  var count = 0
+  var found = 0
   log = wal.open_blocking(@folder, log_name, _ => {
-    count += 1
+    found += 1
     true
   })
 
-  if count != history.events.size { fail error.other("another program has changed it") }
+  if found != history.events.size { fail error.other("another program has changed it") }
 
   // After a crash, the last record may not be synced until the log has been copied.
   if not log.is_ok() {
     fail error.other("there's no room on the disk to recover the log")
   }
 
-  Recorder { log, lock: @lock, history, confirmed }
+  // An earlier run's count may not have been synced, unless it's the one for the job's end. That
+  // came in a new file, whose name was synced as the log was opened.
+  durable_count = if history.has_ended() { counted } else { 0 }
+  Recorder { folder: @folder, log, lock: @lock, history, counted: durable_count, confirmed }
 }
 
 // Logs an event. If this returns, the record is confirmed, and will survive any crash.
@@ -84,6 +108,8 @@ pub fn Recorder.record(edit self, event: Event) fails Refusal | error.Error {
   } else {
     identical(@history, old @history)
   }
+
+  claim @counted == old @counted
 
   // The record is appended once, and counts as confirmed only then.
   claim if succeeds {
@@ -111,6 +137,30 @@ pub fn Recorder.record(edit self, event: Event) fails Refusal | error.Error {
   note_confirmed(edit @confirmed, saved)
 }
 
+// Whether the count has to be saved before another event is logged.
+pub fn Recorder.is_count_due(self) -> Bool { @history.events.size - @counted >= max_uncounted }
+
+// Saves the number of records so far. If this returns, the loss of any of them will be noticed.
+pub fn Recorder.save_count(edit self) fails io.Error {
+  claim identical(@history, old @history)
+  claim if succeeds { @counted == @history.events.size }
+  claim if @counted != old @counted { count_file.replace returned _ or count_file.add returned _ }
+
+  // A count of records that weren't confirmed would make a crash look like a loss.
+  claim before count_file.replace(_, count) { count == old @confirmed.size }
+  claim before count_file.add(_, count) { count == old @confirmed.size }
+
+  count = @history.events.size
+  if @counted == count { return }
+  if @counted == 0 or @history.has_ended() {
+    count_file.replace(@folder, count)
+  } else {
+    count_file.add(@folder, count)
+  }
+
+  @counted = count
+}
+
 fn note_confirmed(edit confirmed: Confirmed, saved: [u8]) {
   confirmed = proof_only(confirmed + [saved])
 }
@@ -128,6 +178,11 @@ pub fn replay(folder: Path) -> Replayed fails error.Error | io.Error
 }
 
 fn read_once(folder: Path) -> Replayed fails error.Error | io.Error {
+  // The count is read first. A run may go on meanwhile, and a later count could be ahead of the
+  // records that were read.
+  claim before count_file.read(_) { wal.read never called }
+
+  counted = if lost_file.has_neither_file(folder, log_name) { 0 } else { count_file.read(folder) }
   lost = lost_file.find(folder, log_name)
   var history = Timeline()
   var confirmed: Confirmed = proof_only([])
@@ -143,5 +198,5 @@ fn read_once(folder: Path) -> Replayed fails error.Error | io.Error {
   }
 
   lost_file.check_still_lost(folder, lost)
-  Replayed { history, confirmed }
+  Replayed { history, counted, confirmed }
 }

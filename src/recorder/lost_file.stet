@@ -21,6 +21,10 @@ internal fn find(folder: Path, log_name: Str) -> Text? fails io.Error {
   }
 }
 
+internal fn has_neither_file(folder: Path, log_name: Str) -> Bool fails io.Error {
+  not is_there("{folder}/{log_name}.0") and not is_there("{folder}/{log_name}.1")
+}
+
 // A link that leads nowhere can't be opened, so it doesn't count.
 fn is_there(file: Path) -> Bool fails io.Error { io.stat(file) is not none }
 
