@@ -530,13 +530,18 @@ test "with no room for a record, a run prints only the rows before it" with scen
   })
 }
 
-fn all_files() -> Map<Text, List<u8>> { scenarios.main_host().edit_disk(disk => disk.files) }
+fn log_folder() -> Map<Text, List<u8>> {
+  var files = scenarios.main_host().edit_disk(disk => disk.files)
+  files.retain((path, _) => path.starts_with("log/"))
+  files
+}
 
 // Checks that a run is refused with this message, and that it changes and adds no file.
 fn check_refused(command: Str, message: Str) {
-  before = all_files()
+  before = log_folder()
+  expect not before.is_empty()
   expect run_command(command) == failure(message)
-  expect all_files() == before
+  expect log_folder() == before
 }
 
 const different_job = "the log in log holds a different job"
@@ -569,6 +574,8 @@ test "a run that's refused for another log's spare keeps its own job's records" 
   })
 }
 
+const new_log_heading = "\n2184213496 1 \n"
+
 type Reason = different_job | crash_is_logged | damaged(Damage) | lost_records
 
 test "whatever state a log is in, a run that's refused for what it holds changes nothing" (
@@ -595,6 +602,13 @@ test "whatever state a log is in, a run that's refused for what it holds changes
       )
       :damaged(damage) => {
         inflict(damage, current)
+
+        // A crash while a log is being made leaves just this, so it isn't damage.
+        if not has_spare and new_log_heading.bytes.starts_with(log_file(current)) {
+          expect run_command("run job --log log").stdout == bracket_report
+          return
+        }
+
         check_refused("run job --log log", "the log in log is damaged")
       }
       :lost_records => {
@@ -618,14 +632,14 @@ test "a run that's refused changes nothing, whenever another run tears the log" 
       () => run_command("run other --log log --crash-at 3 --crash-point before"),
       _ => {
         _ = run_command("run job --log log --crash-at 5 --crash-point torn")
-        all_files()
+        log_folder()
       },
     )
 
     if operation == 120 { expect left_by_rival is none }  // So no operation was left out.
     if other.exit_code != 3 {
       expect other == failure(different_job)
-      expect all_files() == left_by_rival
+      expect log_folder() == left_by_rival
     }
   })
 }
@@ -667,7 +681,7 @@ test "a finished job's log that has lost its end doesn't pass for a crash" with 
 
 test "a log that was begun before records were counted has lost nothing" with scenarios {
   with_tool(() => {
-    write_file("log/flight.0", "\n2184213496 1 \n")
+    write_file("log/flight.0", new_log_heading)
     write_file("log/flight.1", "\n{"-".repeat(62)}\n")
     expect run_command("report --log log") == CommandResult { stdout: "The log has no records.\n" }
     expect run_command("run job --log log") == CommandResult { stdout: bracket_report }
@@ -695,6 +709,8 @@ fn written_size(path: Str) -> Int {
   (log_file(path).find_last_where(byte => byte != 0) else -1) + 1
 }
 
+fn row_count(report: Str) -> Int { max(report.trim_suffix(stops_here).lines().size - 2, 0) }
+
 type RecordCount = Int where 5 <= it <= 260
 
 test "a loss of any size is noticed after a job's end, and of over 100 records before it" (
@@ -715,19 +731,24 @@ test "a loss of any size is noticed after a job's end, and of over 100 records b
     printed = run_command("run job --log log{crash_options else ""}").stdout
     if loses_power { scenarios.power_loss() }
 
-    // The file's heading, and the copy that a recovery made, are in its first 160 bytes.
-    path = if is_recovered { "log/flight.1" } else { "log/flight.0" }
+    // This keeps the file's heading, and the copy that a recovery made, whose loss is damage.
+    (path, kept) = if is_recovered {
+      ("log/flight.1", 160)
+    } else {
+      ("log/flight.0", new_log_heading.size)
+    }
+
     size = written_size(path)
-    lose_end(path, size - Int(lost_bytes) % (size - 159), loss)
+    lose_end(path, size - Int(lost_bytes) % (size - kept + 1), loss)
     bare = bare_report()
-    rows = bare.stdout.trim_suffix(stops_here)
-    missing = printed.lines().size - rows.lines().size
+    surviving = row_count(bare.stdout)
+    missing = row_count(printed) - surviving
     unnoticed = if last_crash is none { 0 } else { 100 }
 
     expect bare.exit_code == 0
     report = run_command("report --log log")
     if missing > unnoticed or (missing > 0 and report != bare) {
-      check_lost_end(rows)
+      check_lost_end(first_rows(printed, surviving))
     } else {
       expect report == bare
     }
@@ -799,5 +820,100 @@ test "a log that was removed doesn't leave a false alarm for the next" with scen
     scenarios.remove_file("log/flight.1")
     expect run_command("report --log log") == failure("there's no log in log")
     check_crash(bracket_report, 4, :after)
+  })
+}
+
+// Runs a job of 202 records as far as record 99, so that the rest of it saves the count in each
+// way: in a new file, at that file's end, and in a new file again. Returns the whole report.
+fn begin_counted_job() -> Text {
+  write_file("job", job_of(202))
+  expect run_command("run job --log log --crash-at 99").exit_code == 3
+  run_command("run job --log whole").stdout
+}
+
+// Checks that this is the report of a log that a crash left, and has at least the printed rows.
+fn check_no_alarm(report: CommandResult, whole: Str, printed: Str) {
+  expect report == CommandResult { stdout: cut_report(whole, row_count(report.stdout)) }
+  expect report.stdout.starts_with(printed)
+}
+
+test "whatever fails as records are counted, there's no false alarm and a loss is noticed"
+    with scenarios {
+  is_carried_on = each(false, true)
+  with_tool(() => {
+    whole = begin_counted_job()
+    var run = simulate(() => run_command("run job --log log"))
+    if is_carried_on {
+      run = run_command("run job --log log")
+      expect run.exit_code == 0 and run.stdout == whole
+    }
+
+    scenarios.power_loss()
+    check_no_alarm(run_command("report --log log"), whole, run.stdout)
+
+    surviving = row_count(run.stdout) - if run.exit_code == 0 { 1 } else { 101 }
+    if surviving >= 0 {
+      cut_log_to(surviving)
+      check_lost_end(first_rows(whole, surviving))
+    }
+  })
+}
+
+test "with no room for the count, a run fails and can be carried on" with scenarios {
+  with_tool(() => {
+    _ = run_command("run job --log log --crash-at 10")
+    scenarios.set_disk_fault(:full)
+    run = run_command("run job --log log")
+    expect run.exit_code == 1 and run.stdout == bracket_report
+    expect run_command("report --log log") == CommandResult { stdout: bracket_report }
+
+    scenarios.set_disk_fault(:ok)
+    expect run_command("run job --log log") == CommandResult { stdout: bracket_report }
+  })
+}
+
+test "a run that ends at any point in a report raises no false alarm" with scenarios {
+  operation = each(1..=30)
+  with_tool(() => {
+    whole = begin_counted_job()
+    (report, run) = sim.pause_at_file_operation(
+      operation,
+      1m,
+      () => run_command("report --log log"),
+      _ => run_command("run job --log log"),
+    )
+
+    if operation == 30 { expect run is none }  // So no operation was left out.
+    check_no_alarm(report, whole, first_rows(whole, 99))
+  })
+}
+
+test "a report raises no false alarm during a run, even where a log was removed" with scenarios {
+  with_tool(() => {
+    _ = run_command("run job --log log")
+    scenarios.remove_file("log/flight.0")
+    scenarios.remove_file("log/flight.1")
+    (report, run) = simulate(
+      only: [],
+      () => tasks.all(
+        () => run_command("report --log log"),
+        () => run_command("run job --log log"),
+      ),
+    )
+
+    expect run.exit_code == 0
+    expect report == failure("there's no log in log")
+      or List
+        .filled_by(11, count => CommandResult { stdout: cut_report(bracket_report, count) })
+        .has(report)
+  })
+}
+
+test "a log whose files have both been emptied has lost its end" with scenarios {
+  with_tool(() => {
+    _ = run_command("run job --log log")
+    write_file("log/flight.0", "")
+    write_file("log/flight.1", "")
+    check_lost_end("")
   })
 }

@@ -68,3 +68,19 @@ wait $recorder 2> err || code=$?
 check_replay killed
 "$PROGRAM" run job --log killed 2> err | cmp - whole
 "$PROGRAM" report --log killed | cmp - whole
+
+# A finished log that's cut short has lost its end, and a run leaves it as it is.
+truncate -s 40000 long/flight.0
+cp -R long before
+code=0
+"$PROGRAM" report --log long > report || code=$?
+[ $code = 1 ] || fail "the report of a cut log exited with $code"
+[ "$(tail -n 1 report)" = "The log has lost its end: confirmed records are missing." ] ||
+  fail "the report of a cut log ends with: $(tail -n 1 report)"
+sed '$d' report > replayed
+expect_prefix replayed whole
+code=0
+"$PROGRAM" run job --log long > printed 2> err || code=$?
+[ $code = 1 ] && [ ! -s printed ] || fail "a run on a cut log exited with $code, or printed rows"
+[ "$(cat err)" = "knobrec: the log in long has lost its end" ] || fail "the run said: $(cat err)"
+diff -r before long

@@ -35,6 +35,21 @@ test "a power cut loses no confirmed record" {
   expect replay("log").history.events == job[..count]
 }
 
+test "a power cut loses no count that was saved, and leaves none ahead of the log" {
+  var recorder = recorder_after(1)
+  changes = each(0..=50)
+  Disk.power_loss_after = changes
+  for event in job[1..] {
+    recorder.record(event) catch _ { break }
+    recorder.save_count() catch _ { break }
+  }
+
+  if changes == 50 { expect recorder.counted == job.size }  // So no change was left out.
+  Disk.restart(each(0..10))
+  replayed = replay("log")
+  expect recorder.counted <= replayed.counted <= replayed.history.events.size
+}
+
 test "a recorder carries on from the log that another left" {
   recorder_after(3).end()
   var recorder = hold("log").open()
