@@ -575,6 +575,7 @@ test "a run that's refused for another log's spare keeps its own job's records" 
 }
 
 const new_log_heading = "\n2184213496 1 \n"
+const new_spare: Text = "\n{"-".repeat(62)}\n"
 
 type Reason = different_job | crash_is_logged | damaged(Damage) | lost_records
 
@@ -682,7 +683,7 @@ test "a finished job's log that has lost its end doesn't pass for a crash" with 
 test "a log that was begun before records were counted has lost nothing" with scenarios {
   with_tool(() => {
     write_file("log/flight.0", new_log_heading)
-    write_file("log/flight.1", "\n{"-".repeat(62)}\n")
+    write_file("log/flight.1", new_spare)
     expect run_command("report --log log") == CommandResult { stdout: "The log has no records.\n" }
     expect run_command("run job --log log") == CommandResult { stdout: bracket_report }
   })
@@ -914,6 +915,38 @@ test "a log whose files have both been emptied has lost its end" with scenarios 
     _ = run_command("run job --log log")
     write_file("log/flight.0", "")
     write_file("log/flight.1", "")
+    check_lost_end("")
+  })
+}
+
+test "a job is torn, refused, carried on and then cut back to nothing" with scenarios {
+  whole = """
+    Maximum feed 2000, knob from 10% to 120%
+    record  block   event        programmed  override  effective
+         1  -       job start             -      100%          0
+         2  N10     block start         900      100%        900
+         3  N10     knob turn           900       60%        540
+         4  N20     block start        1999       60%       1199
+         5  N20     hold               1999       60%          0  held
+         6  N20     knob turn          1999      120%          0  held
+         7  N20     resume             1999      120%       2000  at maximum
+         8  N30     block start          55      120%         66
+         9  -       job end               -      120%          0
+
+    """
+  with_tool(() => {
+    start = "machine max-feed 2000 knob-range 10 120\nN10 F900\n"
+    write_file("job", start + "knob 60\nN20 F1999\nhold\nknob 120\nresume\nN30 F55\n")
+    write_file("other", start + "knob 70\n")
+    torn = run_command("run job --log log --crash-at 7 --crash-point torn")
+    expect torn.exit_code == 3 and torn.stdout == first_rows(whole, 6)
+    check_refused("run other --log log", different_job)
+    expect run_command("report --log log") == CommandResult { stdout: cut_report(whole, 6) }
+
+    resumed = run_command("run job --log log")
+    expect resumed.exit_code == 0 and resumed.stdout == whole
+    write_file("log/flight.0", new_log_heading)
+    write_file("log/flight.1", new_spare)
     check_lost_end("")
   })
 }
