@@ -51,6 +51,13 @@ pub unique type Recorder {
 pub fn hold(folder: Path) -> HeldLog fails error.Error {
   claim never uses files except [files.read, io.lock, io.make_private_folders]
 
+  // It reads the log under the lock, and takes it as empty only if there's none.
+  claim before replay(_) { io.lock returned _ }
+  claim if succeeds {
+    (any replay(_) returned replayed { identical(replayed, result.replayed) })
+      or replay failed error.Error { cause: :missing, .. }
+  }
+
   {
     // The lock is on the folder, since a lock file would be one more file in it.
     if io.stat(folder) is none { io.make_private_folders(folder) }
@@ -69,7 +76,9 @@ pub fn hold(folder: Path) -> HeldLog fails error.Error {
 pub fn HeldLog.open(take self) -> Recorder fails error.Error {
   proved require not @replayed.has_lost_end()
 
-  claim if succeeds { result.history.events == @replayed.history.events }
+  claim if succeeds {
+    result.history.events == @replayed.history.events and result.counted <= @replayed.counted
+  }
 
   // The replayed records count as confirmed only if the log says that a restart would replay them.
   claim if succeeds { last wal.BlockingLog.is_ok returned true }
@@ -168,6 +177,8 @@ fn note_confirmed(edit confirmed: Confirmed, saved: [u8]) {
 // Rebuilds a job from its log, without changing the log or keeping a recorder out.
 pub fn replay(folder: Path) -> Replayed fails error.Error | io.Error
     uses files.read, tasks, Disk.implement {
+  claim if succeeds { any read_once(_) returned replayed { identical(replayed, result) } }
+
   // A recorder that recovers the log moves its records to the other file, which spoils a read
   // that's under way.
   for _ in 1..max_reads {
@@ -178,6 +189,8 @@ pub fn replay(folder: Path) -> Replayed fails error.Error | io.Error
 }
 
 fn read_once(folder: Path) -> Replayed fails error.Error | io.Error {
+  claim if succeeds { every count_file.read(_) returned count { result.counted == count } }
+
   // The count is read first. A run may go on meanwhile, and a later count could be ahead of the
   // records that were read.
   claim before count_file.read(_) { wal.read never called }
