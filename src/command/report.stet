@@ -71,7 +71,9 @@ fn columns(
   effective: Str,
   note: Str,
 ) -> Text {
-  line = "{record.pad_start(6)}  {block.pad_end(6)}  {event.pad_end(11)}  "
-    + "{programmed.pad_start(10)}  {override.pad_start(8)}  {effective.pad_start(9)}  {note}"
-  "{line.trim_end()}\n"
+  var line = "{record.pad_start(6)}  {block.pad_end(6)}  {event.pad_end(11)}  "
+  line.add("{programmed.pad_start(10)}  {override.pad_start(8)}  {effective.pad_start(9)}")
+  if not note.is_empty() { line.add("  {note}") }
+  line.add("\n")
+  line
 }

@@ -177,7 +177,9 @@ fn note_confirmed(edit confirmed: Confirmed, saved: [u8]) {
 // Rebuilds a job from its log, without changing the log or keeping a recorder out.
 pub fn replay(folder: Path) -> Replayed fails error.Error | io.Error
     uses files.read, tasks, Disk.implement {
-  claim if succeeds { any read_once(_) returned replayed { identical(replayed, result) } }
+  claim if succeeds {
+    any read_once(_) returned replayed { identical(replayed, result) }
+  }
 
   // A recorder that recovers the log moves its records to the other file, which spoils a read
   // that's under way.
@@ -189,7 +191,9 @@ pub fn replay(folder: Path) -> Replayed fails error.Error | io.Error
 }
 
 fn read_once(folder: Path) -> Replayed fails error.Error | io.Error {
-  claim if succeeds { every count_file.read(_) returned count { result.counted == count } }
+  claim if succeeds {
+    every count_file.read(_) returned count { result.counted == count }
+  }
 
   // The count is read first. A run may go on meanwhile, and a later count could be ahead of the
   // records that were read.
