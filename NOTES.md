@@ -1,11 +1,10 @@
 # Notes
 
 ## Open questions about the spec
-- **Is a log that's cut within its heading, or within the copy that a recovery made, damaged or short
-  of its end?** It's damaged, as it always was, and gives no rows. The write-ahead log hands over
-  none of such a file. A log that was recovered after record 5,000 has that many in its copy.
-- **Has a folder with a count, but neither of the log's files, lost a log's end?** It has no log, so
-  a run begins a new one there. Otherwise removing both files would no longer start a job afresh.
+- **Does `--changed` keep a block that was only held, or only limited to the maximum?** Yes, since
+  the effective feed in that row isn't the programmed one. So a held block of `F0` isn't kept.
+- **Is a number of 2^63 or more in `--block` a wrong form?** Yes, so it exits with 2. No job can have
+  such a block.
 
 ## Rules that must always hold
 1. The feed shown for a block is its programmed feed times the override percentage, rounded down,
@@ -20,9 +19,15 @@
 8. A log that a crash left is never said to have lost its end, and can always be carried on.
 9. A finished job's log never gives fewer than all of its rows with exit code 0, because its end was
    cut off or overwritten.
+10. Each millisecond logged in a block counts exactly once, in the block that was executing, as
+    either cutting or held.
+11. A block's average is never below its lowest feed or above its highest.
+12. After a crash, each line of `blocks` that isn't marked unfinished is the same as without the
+    crash.
 
 ## Other rules
-- A block has a row for its start, and another for each turn, hold and resume within it.
+- A block has a row for its start, and another for each turn, hold, resume and `time` line within
+  it. The job's end is no block's row.
 - Each job states its machine's maximum feed and knob range, and they're logged with it.
 - A job that turns the knob past its range is refused before anything is logged.
 - A turn before the first block belongs to no block. It sets the override that the first starts with.
@@ -42,8 +47,12 @@
 - A torn last record is dropped, and the next run keeps its bytes in flight.torn.
 - A run that can't save the count, as on a full disk, stops with exit code 1, even if the whole job
   is logged. Running it again once there's room saves the count.
+- A log that's cut within its heading, or within the copy that a recovery made, is damaged, and gives
+  no rows. A log that was recovered after record 5,000 has that many in its copy.
+- A folder with a count, but neither of the log's files, has no log. A run begins a new one there.
 - A log that has lost its end is refused as that, even if it also holds a different job.
 - Besides its count, a log is two files, flight.0 and flight.1. One has the records, and the other is
   a spare. Losing the spare loses nothing, and losing the other is damage. A broken link counts as a
   lost file.
 - A crash is refused if its record is past the job's end, or is already in the log.
+- The numbers in `--block` are digits only, as in a job file, so `020` is 20, and `N20` is refused.
