@@ -1,4 +1,5 @@
 // These tests run the real main on a simulated machine.
+import codec
 import sim
 import system { FakeDisk }
 import tasks
@@ -262,9 +263,12 @@ test "jobs at the extremes of a machine's limits match the model too" with scena
       :knob(:lowest),
       :knob(:highest),
       :block(:huge(largest), :huge(largest)),
+      :time(86_400_000),
       :hold,
+      :time(1),
       :knob(:above_lowest(:tiny(50))),
       :resume,
+      :time(86_399_999),
       :block(:tiny(0), :tiny(0)),
     ],
   }
@@ -948,5 +952,83 @@ test "a job is torn, refused, carried on and then cut back to nothing" with scen
     write_file("log/flight.0", new_log_heading)
     write_file("log/flight.1", new_spare)
     check_lost_end("")
+  })
+}
+
+const timed_job: [u8] = embed "../examples/timed.job"
+
+const timed_report = """
+  Maximum feed 3000, knob from 0% to 150%
+  record  block   event        programmed  override  effective
+       1  -       job start             -      100%          0
+       2  -       500 ms                -      100%          0
+       3  N10     block start        1200      100%       1200
+       4  N10     1000 ms            1200      100%       1200
+       5  N10     knob turn          1200       80%        960
+       6  N10     3000 ms            1200       80%        960
+       7  N20     block start         333       80%        266
+       8  N20     700 ms              333       80%        266
+       9  N20     hold                333       80%          0  held
+      10  N20     2000 ms             333       80%          0  held
+      11  N20     knob turn           333      150%          0  held
+      12  N30     block start        2500      150%          0  held
+      13  N30     400 ms             2500      150%          0  held
+      14  N10     block start        2500      150%          0  held
+      15  N10     resume             2500      150%       3000  at maximum
+      16  N10     250 ms             2500      150%       3000  at maximum
+      17  N10     knob turn          2500      100%       2500
+      18  N10     500 ms             2500      100%       2500
+      19  N20     block start         333      100%        333
+      20  N20     900 ms              333      100%        333
+      21  N40     block start          50      100%         50
+      22  -       job end               -      100%          0
+
+  """
+
+test "each time line is a record like any other, through a crash at any point" with scenarios {
+  record = each(2, 10, 18, 22)
+  point = each(crash.Point.all)
+  with_tool(() => {
+    write_file("job", timed_job)
+    check_crash(timed_report, record, point)
+  })
+}
+
+test "a time of over a day refuses the job before anything is logged" with scenarios {
+  with_tool(() => {
+    write_file(
+      "job",
+      "machine max-feed 3000 knob-range 0 150\nN10 F1200\ntime 86400000\ntime 86400001\n",
+    )
+    expect run_command("run job --log log")
+      == failure("\"job\", line 4: expected time MILLISECONDS, from 1 to 86400000")
+    expect log_folder().is_empty()
+  })
+}
+
+// The first eight records of bracket.job, from a build whose jobs had no time lines.
+const untimed_log_hex = """
+  0a323138343231333439362031200a0a3438363334323235362031352082af2e6e56c15e3b8227536a8919b80b82d025
+  2084001896e00a0a313435343133363135392035352082af2e6e56c1c92c82766bd49bfb4a19b004e00a0a3236333535
+  30333035332039302082af2e6e56c1ce921850fb4a0a0a33353337313532303832203131382082af2e6e56c1c92c8276
+  6bd49b14194d01fb4a0a0a393834363535393537203135342082af2e6e56c07ee4140a0a343239343236363334352031
+  37392082af2e6e56c1ce92184b140a0a33383737343931343037203230372082af2e6e56c0535c140a0a353730313831
+  383130203233332082af2e6e56c1c92c82766bd49b181e19c409140a0a31373938383033353834203d3236380a
+  """
+
+fn write_untimed_log() {
+  write_file(
+    "log/flight.0",
+    codec.from_hex(untimed_log_hex.replace("\n", "")) else panic("it's hex"),
+  )
+  write_file("log/flight.1", new_spare)
+}
+
+test "a log from before there was time still reads and carries on" with scenarios {
+  with_tool(() => {
+    write_untimed_log()
+    expect run_command("report --log log")
+      == CommandResult { stdout: cut_report(bracket_report, 8) }
+    expect run_command("run job --log log") == CommandResult { stdout: bracket_report }
   })
 }

@@ -11,7 +11,9 @@ pub type Number = tiny(u8) | ordinary(Ordinary) | huge(Whole)
 // A place within the knob's range, whatever that is.
 pub type Position = lowest | highest | above_lowest(Number)
 
-pub type Step = block(Number, Number) | knob(Position) | hold | resume
+pub type Span = Int where 1 <= it <= 86_400_000
+
+pub type Step = block(Number, Number) | knob(Position) | hold | resume | time(Span)
 pub data Job { max_feed: Number, knob_ends: (Number, Number), steps: List<Step> }
 
 fn Number.value(self) -> Int {
@@ -44,6 +46,7 @@ pub fn Job.file(self) -> Text {
       :knob(position) => "knob {@percent_at(position)}\n"
       :hold => "hold\n"
       :resume => "resume\n"
+      :time(span) => "time {span}\n"
     })
   }
 
@@ -68,6 +71,7 @@ pub fn Job.report(self) -> List<Text> {
       :knob(position) => control.percent = @percent_at(position)
       :hold => control.is_held = true
       :resume => control.is_held = false
+      :time(_) => {}
     }
 
     lines.push(@row(index + 2, event_name(step), control))
@@ -76,11 +80,12 @@ pub fn Job.report(self) -> List<Text> {
   lines + [@row(@record_count(), "job end", Control { ..control, block: none })]
 }
 
-table event_name(step: Step) -> Str {
+table event_name(step: Step) -> Text {
   :block(_, _) => "block start"
   :knob(_)     => "knob turn"
   :hold        => "hold"
   :resume      => "resume"
+  :time(span)  => "{span} ms"
 }
 
 fn Job.row(self, record: Int, event: Str, control: Control) -> Text {

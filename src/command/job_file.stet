@@ -1,12 +1,13 @@
 // Reads a simulated job, which has a line for each thing that happens, in order.
 import feed/machine { KnobRange, Machine }
-import feed/timeline { Block, Event, Refusal, Timeline }
+import feed/timeline { Block, Event, Milliseconds, Refusal, Timeline }
 
 internal table Problem | message: LogLine {
-  unknown_line         | "expected machine, a block such as N10 F1200, knob, hold or resume"
+  unknown_line         | "expected machine, a block such as N10 F1200, knob, hold, resume or time"
   bad_machine          | "expected machine max-feed FEED knob-range LOW HIGH"
   bad_block            | "expected a block's number and its feed, as in N10 F1200"
   bad_turn             | "expected knob PERCENT"
+  bad_time             | "expected time MILLISECONDS, from 1 to 86400000"
   bad_number           | "expected a whole number, of digits only, that's below 2^63"
   backward_range       | "the knob's range has to go from low to high"
   no_machine           | "a job has to begin with machine max-feed FEED knob-range LOW HIGH"
@@ -51,6 +52,8 @@ fn parse_event(words: [[u8]]) -> Event fails Problem {
     ["knob", ..] => fail Problem.bad_turn
     ["hold"] => :hold
     ["resume"] => :resume
+    ["time", length] => :pass_time(parse_time(length))
+    ["time", ..] => fail Problem.bad_time
     [first, ..] if first.starts_with("N") => :start_block(parse_block(words))
     else => fail Problem.unknown_line
   }
@@ -68,6 +71,11 @@ fn parse_range(low_word: [u8], high_word: [u8]) -> KnobRange fails Problem {
   high = parse_number(high_word)
   if low > high { fail Problem.backward_range }
   KnobRange { low, high }
+}
+
+fn parse_time(word: [u8]) -> Milliseconds fails Problem {
+  number = word.parse_digits(10) else fail Problem.bad_time
+  Milliseconds.of(number) else fail Problem.bad_time
 }
 
 fn parse_number(word: [u8]) -> Int fails Problem {

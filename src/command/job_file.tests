@@ -58,6 +58,7 @@ table Line | words: Str  | event: Event? {
   knob     | "knob 80"   | :turn_knob(80)
   hold     | "hold"      | :hold
   resume   | "resume"    | :resume
+  time     | "time 1500" | :pass_time(1500)
 }
 
 test "however a job is laid out, every line is read, and a mistake has its own line's number" (
@@ -99,8 +100,17 @@ test "a number is whole, unsigned and below 2^63" {
   ) == :bad_number
 }
 
+test "a time is from one millisecond to a day" {
+  expect parse(machine_line + "time 1\ntime 86400000")
+    == [start, :pass_time(1), :pass_time(86_400_000), :end_job]
+
+  wrong = each("0", "86400001", "9223372036854775808", "-5", "+5", "1.5", "5ms", "5 5", "")
+  expect second_line_problem("time {wrong}") == :bad_time
+  expect mistake_in("time 5\n" + machine_line) == (1, :no_machine)
+}
+
 test "a damaged job is refused, or else can be recorded" (position: u16, new_byte: u8?) {
-  var text = concat([machine_line, "N10 F1200 # rough\nknob 80\nhold\nresume\n"])
+  var text = concat([machine_line, "N10 F1200 # rough\nknob 80\nhold\ntime 10\nresume\n"])
   index = Int(position) % text.size
   if new_byte is some(byte) { text[index] = byte } else { text.truncate(index) }
 

@@ -47,12 +47,13 @@ fn heading(state: State) -> Text {
     + columns("record", "block", "event", "programmed", "override", "effective", "")
 }
 
-table event_name(event: Event) -> Str {
+table event_name(event: Event) -> Text {
   :start_job(_)   => "job start"
   :start_block(_) => "block start"
   :turn_knob(_)   => "knob turn"
   :hold           => "hold"
   :resume         => "resume"
+  :pass_time(ms)  => "{ms} ms"
   :end_job        => "job end"
 }
 

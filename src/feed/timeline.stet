@@ -8,12 +8,16 @@ pub type BlockNumber = Int where 0 <= it
 
 pub data Block { number: BlockNumber, programmed_feed: Feed }
 
+// How long one event lets pass, which is at most a day.
+pub type Milliseconds = Int where 1 <= it <= 86_400_000
+
 pub type Event =
   | start_job(Machine)
   | start_block(Block)
   | turn_knob(Percent)
   | hold
   | resume
+  | pass_time(Milliseconds)
   | end_job
 
 pub type Refusal = not_started | already_started | already_ended | knob_out_of_range
@@ -73,6 +77,7 @@ pub fn Timeline.state_after(self, event: Event) -> State fails Refusal {
     :turn_knob(_) => fail Refusal.knob_out_of_range
     :hold => State { ..state, is_held: true }
     :resume => State { ..state, is_held: false }
+    :pass_time(_) => state
     :end_job => State { ..state, block: none }
   }
 }

@@ -31,6 +31,12 @@ test "holds don't nest, and a resume with no hold changes nothing" {
     == [0, 1000, 1000, 0, 0, 1000]
 }
 
+test "time passing changes nothing else" {
+  before: Event = each(:turn_knob(80), block(10, 1000), :hold)
+  states = timeline_of([start, before, :pass_time(1500)]).states
+  expect states[2] == states[1]
+}
+
 test "the knob goes to both ends of its range, and no further" {
   expect feeds([start, block(10, 1000), :turn_knob(10), :turn_knob(150)]) == [0, 1000, 100, 1500]
   expect timeline_of([start, :turn_knob(each(9, 151))]) fails :knob_out_of_range
