@@ -59,8 +59,7 @@ table event_name(event: Event) -> Text {
 
 fn note(state: State) -> Str {
   if state.is_held { return "held" }
-  is_at_maximum = state.block is not none and state.effective_feed() == state.machine.max_feed
-  if is_at_maximum { "at maximum" } else { "" }
+  if state.is_at_maximum() { "at maximum" } else { "" }
 }
 
 fn columns(

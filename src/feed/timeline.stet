@@ -41,6 +41,10 @@ pub fn State.effective_feed(self) -> Feed {
   @machine.effective_feed(block.programmed_feed, @override, @is_held)
 }
 
+pub fn State.is_at_maximum(self) -> Bool {
+  @block is not none and not @is_held and @effective_feed() == @machine.max_feed
+}
+
 // A job so far. `states[i]` is the state just after `events[i]`.
 pub type Timeline { pub readonly events: List<Event> = [], pub readonly states: List<State> = [] }
   claim @states.size == @events.size
