@@ -4,13 +4,21 @@ import command/commands
 import command/crash
 
 // So a new command can't print rows, or write to the log, without the claims that these have.
-claim never uses Stdout except [commands.run, commands.print_report, cli.read, cli.report]
+claim never uses Stdout except [
+  commands.run,
+  commands.print_report,
+  commands.print_blocks,
+  cli.read,
+  cli.report,
+]
+
 claim never uses files except [files.read, commands.run]
 
 // Records the override knob during a simulated job, and rebuilds each block's feed from the log.
 type Command =
   | run(job: cli.File, RunOptions)  // run a job, and print its report as it's logged
   | report(ReportOptions)           // print the report from the log alone
+  | blocks(BlocksOptions)           // print a line for each block, from the log alone
 
 data RunOptions {
   log: cli.File,                  // the folder to keep the log in
@@ -22,6 +30,10 @@ data ReportOptions {
   log: cli.File,  // the folder that the log is in
 }
 
+data BlocksOptions {
+  log: cli.File,  // the folder that the log is in
+}
+
 Command is cli.Cli
 
 RunOptions is cli.Cli {
@@ -29,6 +41,7 @@ RunOptions is cli.Cli {
 }
 
 ReportOptions is cli.Cli { log as "--log FOLDER" }
+BlocksOptions is cli.Cli { log as "--log FOLDER" }
 
 fn planned_crash(record: crash.RecordNumber?, point: crash.Point?) -> crash.Crash? {
   if record is none and point is not none {
@@ -47,6 +60,7 @@ fn perform(command: Command) -> u8 {
       0
     }
     :report(options) => commands.print_report(options.log.path())
+    :blocks(options) => commands.print_blocks(options.log.path())
   }
 }
 

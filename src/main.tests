@@ -1032,3 +1032,99 @@ test "a log from before there was time still reads and carries on" with scenario
     expect run_command("run job --log log") == CommandResult { stdout: bracket_report }
   })
 }
+
+const timed_blocks = """
+  Maximum feed 3000, knob from 0% to 150%
+  record  block   pass  programmed  lowest  highest  average  cutting ms   held ms
+       3  N10        1        1200     960     1200     1020        4000         0
+       7  N20        1         333     266      266      266         700      2000  held
+      12  N30        1        2500       -        -        -           0       400  held
+      14  N10        2        2500    2500     3000     2666         750         0  held, at maximum
+      19  N20        2         333     333      333      333         900         0
+      21  N40        1          50      50       50        -           0         0
+  Blocks shown: 6 of 6. Cutting: 6350 ms. Held: 2400 ms.
+
+  """
+
+fn log_timed_job() {
+  write_file("job", timed_job)
+  expect run_command("run job --log log").stdout == timed_report
+}
+
+// Checks what `blocks` gives with these options, and that it changes and adds no file.
+fn check_blocks(options: Str, expected: CommandResult) {
+  before = log_folder()
+  expect run_command("blocks --log log {options}") == expected
+  expect log_folder() == before
+}
+
+test "blocks prints a line for each block start, from the log alone" with scenarios {
+  with_tool(() => {
+    log_timed_job()
+    scenarios.remove_file("job")
+    check_blocks("", CommandResult { stdout: timed_blocks })
+  })
+}
+
+test "a longer value pushes the rest of its own line along" with scenarios {
+  expected = """
+    Maximum feed 9000000000, knob from 0% to 150%
+    record  block   pass  programmed  lowest  highest  average  cutting ms   held ms
+         2  N1234567     1  12345678901  9000000000  9000000000  9000000000           5  172800000  held, at maximum
+         7  N1         1           7       -        -        -           0         0  held
+    Blocks shown: 2 of 2. Cutting: 5 ms. Held: 172800000 ms.
+
+    """
+  with_tool(() => {
+    start = "machine max-feed 9000000000 knob-range 0 150\nN1234567 F12345678901\n"
+    write_file("job", start + "time 5\nhold\ntime 86400000\ntime 86400000\nN1 F7\n")
+    _ = run_command("run job --log log")
+    check_blocks("", CommandResult { stdout: expected })
+  })
+}
+
+test "blocks shows a log from before there was time with none" with scenarios {
+  expected = """
+    Maximum feed 3000, knob from 0% to 150%
+    record  block   pass  programmed  lowest  highest  average  cutting ms   held ms
+         2  N10        1        1200     960     1200        -           0         0
+         4  N20        1         333     249      266        -           0         0  held
+         8  N30        1        2500    1875     1875        -           0         0  unfinished
+    Blocks shown: 3 of 3. Cutting: 0 ms. Held: 0 ms.
+
+    """
+  with_tool(() => {
+    write_untimed_log()
+    check_blocks("", CommandResult { stdout: expected + stops_here })
+  })
+}
+
+test "with no records, blocks prints only the report's one line" with scenarios {
+  with_tool(() => {
+    log_timed_job()
+    write_file("log/flight.0", new_log_heading)
+    check_blocks("", CommandResult { exit_code: 1, stdout: lost_end })
+    scenarios.remove_file("log/flight.count")
+    check_blocks("", CommandResult { stdout: "The log has no records.\n" })
+  })
+}
+
+test "blocks says that a log has lost its end, below the totals" with scenarios {
+  expected = first_rows(timed_blocks, 1)
+    + "     7  N20        1         333     266      266      266         700         0  unfinished\n"
+    + "Blocks shown: 2 of 2. Cutting: 4700 ms. Held: 0 ms.\n"
+  with_tool(() => {
+    log_timed_job()
+    cut_log_to(8)
+    check_blocks("", CommandResult { exit_code: 1, stdout: expected + lost_end })
+  })
+}
+
+test "blocks treats a missing or damaged log as a report does" (damage: Damage) with scenarios {
+  with_tool(() => {
+    check_blocks("", failure("there's no log in log"))
+    (current, _) = log_six_records(is_recovered: false)
+    inflict(damage, current)
+    check_blocks("", failure("the log in log is damaged"))
+  })
+}

@@ -5,6 +5,7 @@ import error
 import io
 import feed/timeline { Event, Refusal, Timeline }
 import recorder/flight_log { HeldLog, Recorder }
+import ./block_report
 import ./crash { Crash }
 import ./job_file
 import ./report
@@ -157,6 +158,34 @@ fn print_rows(history: Timeline) fails io.Error {
 
 spec fn all_rows(history: Timeline) -> [u8] {
   range_list(0, history.events.size).flat_map(index => report.row(history, index).bytes)
+}
+
+// Prints a line for each block from the log alone, and returns the exit code.
+pub fn print_blocks(log_folder: Path) -> u8 fails error.Error | io.Error {
+  claim never uses files except [files.read]
+
+  // It prints the blocks of the history that this log replays to, and then ends as a report does.
+  claim if succeeds {
+    any flight_log.replay(folder) returned log {
+      folder == log_folder
+        and io.printed()
+          == block_report.text(log.history).bytes
+            + report.ending(log.history, log.has_lost_end()).bytes
+        and result == if log.history.events.size < log.counted { 1 } else { 0 }
+    }
+  }
+
+  // A log that can't be replayed gets no line.
+  claim before io.with_stdout(_) { flight_log.replay returned _ }
+  claim never uses Stdout except [io.with_stdout]
+
+  log = flight_log.replay(log_folder) catch error.Error(e) { fail log_error(log_folder, e) }
+  io.with_stdout(add => {
+    add(block_report.text(log.history))
+    add(report.ending(log.history, log.has_lost_end()))
+  })
+
+  if log.has_lost_end() { 1 } else { 0 }
 }
 
 fn read_job(path: Path) -> List<Event> fails error.Error | io.Error {

@@ -2,6 +2,7 @@
 //
 // Columns have fixed widths, so a row doesn't depend on later ones, and a report that's cut short
 // by a crash is the beginning of the whole one, byte for byte.
+import feed/machine { Machine }
 import feed/timeline { Event, State, Timeline }
 
 // Returns the row for the event at this index, below the heading if it's the first.
@@ -41,9 +42,12 @@ internal fn ending(history: Timeline, has_lost_end: Bool) -> Str {
   if history.has_ended() { "" } else { "The log stops here, before the end of the job.\n" }
 }
 
+internal fn machine_line(machine: Machine) -> Text {
+  "Maximum feed {machine.max_feed}, knob from {machine.knob.low}% to {machine.knob.high}%\n"
+}
+
 fn heading(state: State) -> Text {
-  knob = state.machine.knob
-  "Maximum feed {state.machine.max_feed}, knob from {knob.low}% to {knob.high}%\n"
+  machine_line(state.machine)
     + columns("record", "block", "event", "programmed", "override", "effective", "")
 }
 

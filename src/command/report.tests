@@ -1,4 +1,4 @@
-import feed/machine { KnobRange, Machine }
+import feed/machine { KnobRange }
 import feed/timeline { Block }
 
 fn started_with(events: [Event]) -> Timeline {

@@ -1,0 +1,54 @@
+// What `blocks` prints: a line for each block start, and then their totals.
+//
+// As in the report, columns have fixed widths, so a line doesn't depend on the others.
+import feed/blocks { Summary }
+import feed/timeline { Timeline }
+import ./report
+
+// Returns all that goes above the report's ending, which is nothing if the log has no records.
+internal fn text(history: Timeline) -> Text {
+  first = history.states.first() else return ""
+  summaries = blocks.summarize(history)
+  var page = report.machine_line(first.machine) + heading()
+  for summary in summaries { page.add(line(summary)) }
+  page + totals(summaries, summaries.size)
+}
+
+fn heading() -> Text {
+  "record  block   pass  programmed  lowest  highest  average  cutting ms   held ms\n"
+}
+
+fn line(summary: Summary) -> Text {
+  name = "N{summary.block.number}"
+  cells = [
+    column(summary.start + 1, 6),
+    name.pad_end(6),
+    column(summary.pass, 4),
+    column(summary.block.programmed_feed, 10),
+    column(summary.feeds?.lowest, 6),
+    column(summary.feeds?.highest, 7),
+    column(summary.average(), 7),
+    column(summary.cutting_ms, 10),
+    column(summary.held_ms, 8),
+  ]
+  "{cells.join("  ")}{notes(summary)}\n"
+}
+
+fn column(value: Int?, width: Size) -> Text {
+  digits: Text = if value is some(number) { "{number}" } else { "-" }
+  digits.pad_start(width)
+}
+
+fn notes(summary: Summary) -> Text {
+  var words = List<Str>()
+  if summary.was_held { words.push("held") }
+  if summary.was_at_maximum { words.push("at maximum") }
+  if summary.is_unfinished { words.push("unfinished") }
+  if words.is_empty() { "" } else { "  {words.join(", ")}" }
+}
+
+fn totals(shown: [Summary], block_count: Size) -> Text {
+  cutting_ms = shown.sum(summary => summary.cutting_ms)
+  held_ms = shown.sum(summary => summary.held_ms)
+  "Blocks shown: {shown.size} of {block_count}. Cutting: {cutting_ms} ms. Held: {held_ms} ms.\n"
+}
