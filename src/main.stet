@@ -2,6 +2,7 @@ import cli
 import io
 import command/commands
 import command/crash
+import command/selection { NumberRange, Selection }
 
 // So a new command can't print rows, or write to the log, without the claims that these have.
 claim never uses Stdout except [
@@ -31,7 +32,9 @@ data ReportOptions {
 }
 
 data BlocksOptions {
-  log: cli.File,  // the folder that the log is in
+  log: cli.File,        // the folder that the log is in
+  block: NumberRange?,  // keep just this block number, or a range such as 20-50
+  changed: Bool,        // keep just the blocks whose feed wasn't always the programmed one
 }
 
 Command is cli.Cli
@@ -41,7 +44,7 @@ RunOptions is cli.Cli {
 }
 
 ReportOptions is cli.Cli { log as "--log FOLDER" }
-BlocksOptions is cli.Cli { log as "--log FOLDER" }
+BlocksOptions is cli.Cli { log as "--log FOLDER", block as "--block NUMBERS" }
 
 fn planned_crash(record: crash.RecordNumber?, point: crash.Point?) -> crash.Crash? {
   if record is none and point is not none {
@@ -60,7 +63,10 @@ fn perform(command: Command) -> u8 {
       0
     }
     :report(options) => commands.print_report(options.log.path())
-    :blocks(options) => commands.print_blocks(options.log.path())
+    :blocks(options) => {
+      selected = Selection { numbers: options.block, only_changed: options.changed }
+      commands.print_blocks(options.log.path(), selected)
+    }
   }
 }
 

@@ -1128,3 +1128,74 @@ test "blocks treats a missing or damaged log as a report does" (damage: Damage) 
     check_blocks("", failure("the log in log is damaged"))
   })
 }
+
+// The heading of timed_blocks, the lines for the blocks that start at these records, and a total.
+fn timed_lines(records: [Int], totals: Str) -> Text {
+  var page = ""
+  for index, line in timed_blocks.lines() {
+    if index < 2 or records.any(record => line.trim_start().starts_with("{record} ")) {
+      page.add("{line}\n")
+    }
+  }
+
+  page + "Blocks shown: {records.size} of 6. {totals}\n"
+}
+
+test "options pick lines without changing them, and the totals add up those" with scenarios {
+  (options, expected) = each(
+    ("--block 20", timed_lines([7, 19], "Cutting: 1600 ms. Held: 2000 ms.")),
+    ("--block 020-20", timed_lines([7, 19], "Cutting: 1600 ms. Held: 2000 ms.")),
+    ("--block 11-30", timed_lines([7, 12, 19], "Cutting: 1600 ms. Held: 2400 ms.")),
+    ("--block 0-9223372036854775807", copy timed_blocks),
+    ("--changed", timed_lines([3, 7, 12, 14], "Cutting: 5450 ms. Held: 2400 ms.")),
+    ("--block 10-20 --changed", timed_lines([3, 7, 14], "Cutting: 5450 ms. Held: 2000 ms.")),
+    ("--block 40 --changed", timed_lines([], "Cutting: 0 ms. Held: 0 ms.")),
+  )
+  with_tool(() => {
+    log_timed_job()
+    check_blocks(options, CommandResult { stdout: expected })
+  })
+}
+
+test "any other form of --block, or a backward range, exits with 2" with scenarios {
+  numbers = each(
+    "30-20",
+    "",
+    "-",
+    "20-",
+    "-20",
+    "10-20-30",
+    "10--20",
+    "+20",
+    "10-+20",
+    "N20",
+    "10,20",
+    "2.0",
+    "9223372036854775808",
+  )
+  with_tool(() => {
+    log_timed_job()
+    refused = run_command("blocks --log log --block={numbers}")
+    expect refused.exit_code == 2 and refused.stdout == "" and refused.stderr.contains("--block")
+  })
+}
+
+test "the log's last block is the unfinished one, whatever is picked" with scenarios {
+  with_tool(() => {
+    write_file("job", timed_job)
+    expect run_command("run job --log log --crash-at 18 --crash-point torn").stdout
+      == first_rows(timed_report, 17)
+
+    tens = first_rows(timed_blocks, 1)
+      + "    14  N10        2        2500    2500     3000     3000         250         0"
+      + "  held, at maximum, unfinished\n"
+      + "Blocks shown: 2 of 4. Cutting: 4250 ms. Held: 0 ms.\n"
+    check_blocks("--block 10", CommandResult { stdout: tens + stops_here })
+
+    twenties = timed_lines([7], "Cutting: 700 ms. Held: 2000 ms.").replace("of 6", "of 4")
+    check_blocks("--block 20", CommandResult { stdout: twenties + stops_here })
+
+    nothing = timed_lines([], "Cutting: 0 ms. Held: 0 ms.").replace("of 6", "of 4")
+    check_blocks("--block 40", CommandResult { stdout: nothing + stops_here })
+  })
+}

@@ -1,17 +1,19 @@
-// What `blocks` prints: a line for each block start, and then their totals.
+// What `blocks` prints: a line for each block start that's selected, and then their totals.
 //
 // As in the report, columns have fixed widths, so a line doesn't depend on the others.
 import feed/blocks { Summary }
 import feed/timeline { Timeline }
 import ./report
+import ./selection { Selection }
 
 // Returns all that goes above the report's ending, which is nothing if the log has no records.
-internal fn text(history: Timeline) -> Text {
+internal fn text(history: Timeline, selected: Selection) -> Text {
   first = history.states.first() else return ""
   summaries = blocks.summarize(history)
+  shown = summaries.filter(summary => selected.keeps(summary))
   var page = report.machine_line(first.machine) + heading()
-  for summary in summaries { page.add(line(summary)) }
-  page + totals(summaries, summaries.size)
+  for summary in shown { page.add(line(summary)) }
+  page + totals(shown, summaries.size)
 }
 
 fn heading() -> Text {

@@ -9,6 +9,7 @@ import ./block_report
 import ./crash { Crash }
 import ./job_file
 import ./report
+import ./selection { Selection }
 
 // Runs a job, and prints each row of its report once that record is confirmed. If the log already
 // holds the beginning of this job, those rows are replayed, and the job carries on after them.
@@ -160,8 +161,8 @@ spec fn all_rows(history: Timeline) -> [u8] {
   range_list(0, history.events.size).flat_map(index => report.row(history, index).bytes)
 }
 
-// Prints a line for each block from the log alone, and returns the exit code.
-pub fn print_blocks(log_folder: Path) -> u8 fails error.Error | io.Error {
+// Prints a line for each selected block from the log alone, and returns the exit code.
+pub fn print_blocks(log_folder: Path, selected: Selection) -> u8 fails error.Error | io.Error {
   claim never uses files except [files.read]
 
   // It prints the blocks of the history that this log replays to, and then ends as a report does.
@@ -169,7 +170,7 @@ pub fn print_blocks(log_folder: Path) -> u8 fails error.Error | io.Error {
     any flight_log.replay(folder) returned log {
       folder == log_folder
         and io.printed()
-          == block_report.text(log.history).bytes
+          == block_report.text(log.history, selected).bytes
             + report.ending(log.history, log.has_lost_end()).bytes
         and result == if log.history.events.size < log.counted { 1 } else { 0 }
     }
@@ -181,7 +182,7 @@ pub fn print_blocks(log_folder: Path) -> u8 fails error.Error | io.Error {
 
   log = flight_log.replay(log_folder) catch error.Error(e) { fail log_error(log_folder, e) }
   io.with_stdout(add => {
-    add(block_report.text(log.history))
+    add(block_report.text(log.history, selected))
     add(report.ending(log.history, log.has_lost_end()))
   })
 
