@@ -216,11 +216,34 @@ test "a crash that could never happen is refused" with scenarios {
 data Mishap { skipped: u16, point: crash.Point, loses_power: Bool }
 type Mishaps = List<Mishap> where 1 <= it.size <= 4
 
-// Checks a job's report against the model, and then takes one log of it through each mishap.
-fn check_job(job: model.Job, mishaps: [Mishap]) {
+fn single_spaced(output: Str) -> List<Text> {
+  output.lines().map(line => line.words().list().join(" "))
+}
+
+// Checks the blocks of a log that has this many of the job's records against the model, and against
+// those of the job's whole log.
+fn check_model_blocks(job: model.Job, logged: Int, picking: model.Picking) {
+  var expected = job.blocks(logged, picking)
+  if logged == 0 {
+    expected.push("The log has no records.")
+  } else if logged < job.record_count() {
+    expected.push(stops_here.trim_end())
+  }
+
+  shown = run_command("blocks --log log {picking.options()}")
+  expect shown.exit_code == 0 and single_spaced(shown.stdout) == expected
+
+  whole = run_command("blocks --log whole").stdout
+  for line in shown.stdout.lines() {
+    if line.contains(" N") and not line.ends_with("unfinished") { expect whole.lines().has(line) }
+  }
+}
+
+// Checks a job's report and blocks against the model, and takes one log of it through each mishap.
+fn check_job(job: model.Job, mishaps: [Mishap], picking: model.Picking = model.Picking {}) {
   write_file("job", job.file())
   whole = run_command("run job --log whole").stdout
-  expect whole.lines().map(line => line.words().list().join(" ")) == job.report()
+  expect single_spaced(whole) == job.report()
 
   var logged = 0
   for mishap in mishaps {
@@ -238,17 +261,21 @@ fn check_job(job: model.Job, mishaps: [Mishap]) {
       and (not mishap.loses_power or replayed == cut_report(whole, record))
     logged = if is_kept { record } else { confirmed }
     expect replayed == cut_report(whole, logged)
+    check_model_blocks(job, logged, picking)
   }
 
   expect run_command("run job --log log").stdout == whole
   expect run_command("report --log log") == CommandResult { stdout: whole }
+  check_model_blocks(job, job.record_count(), picking)
+  check_model_blocks(job, job.record_count(), model.Picking {})
 }
 
 test "any job on any machine matches a simple model, through crashes and power cuts" (
   job: model.Job,
   mishaps: Mishaps,
+  picking: model.Picking,
 ) with scenarios {
-  with_tool(() => check_job(job, mishaps))
+  with_tool(() => check_job(job, mishaps, picking))
 }
 
 test "jobs at the extremes of a machine's limits match the model too" with scenarios {
@@ -1197,5 +1224,21 @@ test "the log's last block is the unfinished one, whatever is picked" with scena
 
     nothing = timed_lines([], "Cutting: 0 ms. Held: 0 ms.").replace("of 6", "of 4")
     check_blocks("--block 40", CommandResult { stdout: nothing + stops_here })
+  })
+}
+
+test "blocks can be read while the job is running" with scenarios {
+  with_tool(() => {
+    write_file("job", timed_job)
+    _ = run_command("run job --log log --crash-at 2")
+    scenarios.set_disk_fault(:slow(1s))
+    process = start_command("run job --log log")
+    expect scenarios.becomes_true(1m, () => process.stdout().contains("N20"))
+
+    partial = run_command("blocks --log log")
+    expect partial.exit_code == 0 and partial.stdout.starts_with(first_rows(timed_blocks, 1))
+    expect partial.stdout.count("unfinished") == 1 and partial.stdout.ends_with(stops_here)
+    expect process.wait_for_exit(2m) == 0
+    check_blocks("", CommandResult { stdout: timed_blocks })
   })
 }

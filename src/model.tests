@@ -1,5 +1,5 @@
-// Generated jobs, and what their reports should say. This is worked out from the words of SPEC.md
-// and NOTES.md, and shares no code with the program.
+// Generated jobs, and what their reports should say. This is worked out from the words of SPEC.md,
+// README.md and NOTES.md, and shares no code with the program.
 
 pub type Whole = Int where 0 <= it
 pub type Ordinary = Int where 0 <= it <= 4000
@@ -103,4 +103,95 @@ fn Job.row(self, record: Int, event: Str, control: Control) -> Text {
   }
 
   "{record} N{number} {event} {programmed} {control.percent}% {feed}"
+}
+
+pub data Picking { ends: (Number, Number)? = none, only_changed: Bool = false }
+
+fn Picking.range(self) -> (Int, Int)? {
+  (one, other) = try @ends
+  (min(one.value(), other.value()), max(one.value(), other.value()))
+}
+
+pub fn Picking.options(self) -> Text {
+  var options: Text = if @only_changed { "--changed" } else { "" }
+  if @range() is some((low, high)) { options.add(" --block {low}-{high}") }
+  options
+}
+
+// A row of the report, read back as an engineer would.
+data Row {
+  record: Int,
+  number: Int,
+  is_start: Bool,
+  ms: Int,
+  programmed: Int,
+  feed: Int,
+  note: Text,
+}
+
+fn whole(word: Str) -> Int { word.to_int() else panic("this column has a number") }
+
+// Returns none for a row that has no block.
+fn read_row(line: Str) -> Row? {
+  words = line.words().list()
+  percent_at = try words.find_where(word => word.ends_with("%"))
+  Row {
+    record: whole(words[0]),
+    number: whole(try words[1].strip_prefix("N")),
+    is_start: words[2] == "block",
+    ms: if words[3] == "ms" { whole(words[2]) } else { 0 },
+    programmed: whole(words[percent_at - 1]),
+    feed: whole(words[percent_at + 1]),
+    note: words[percent_at + 2..].join(" "),
+  }
+}
+
+fn cutting_ms(rows: [Row]) -> Int { rows.sum(row => row.ms) - held_ms(rows) }
+fn held_ms(rows: [Row]) -> Int { rows.filter(row => row.note == "held").sum(row => row.ms) }
+
+// The lines of `blocks` for a log with this many of the job's records, down to the totals, with one
+// space between columns.
+pub fn Job.blocks(self, logged: Int, picking: Picking) -> List<Text> {
+  if logged == 0 { return [] }
+  report = @report()
+  var blocks = List<List<Row>>()
+  for row in report[2..2 + logged].filter_map(line => read_row(line)) {
+    if row.is_start { blocks.push([]) }
+    blocks[blocks.size - 1].push(row)
+  }
+
+  var lines: List<Text> = [
+    report[0],
+    "record block pass programmed lowest highest average cutting ms held ms",
+  ]
+  var shown_rows = List<Row>()
+  for index, rows in blocks {
+    number = rows[0].number
+    if picking.range() is some((low, high)) and not (low <= number <= high) { continue }
+    if picking.only_changed and rows.all(row => row.feed == row.programmed) { continue }
+
+    pass = blocks[..index + 1].count(other => other[0].number == number)
+    is_unfinished = index == blocks.size - 1 and logged < @record_count()
+    lines.push(block_line(rows, pass, is_unfinished))
+    shown_rows.extend(rows)
+  }
+
+  times = "Cutting: {cutting_ms(shown_rows)} ms. Held: {held_ms(shown_rows)} ms."
+  lines + ["Blocks shown: {lines.size - 2} of {blocks.size}. {times}"]
+}
+
+fn block_line(rows: [Row], pass: Int, is_unfinished: Bool) -> Text {
+  cutting = rows.filter(row => row.note != "held")
+  feeds = cutting.map(row => row.feed).sorted()
+  range: Text = if feeds.is_empty() { "- -" } else { "{feeds[0]} {feeds[feeds.size - 1]}" }
+
+  var weighted = i128(0)
+  for row in cutting { weighted += i128(row.feed) * i128(row.ms) }
+  average: Text = if cutting_ms(rows) == 0 { "-" } else { "{weighted / cutting_ms(rows)}" }
+
+  var notes = ["held", "at maximum"].filter(note => rows.any(row => row.note == note))
+  if is_unfinished { notes.push("unfinished") }
+
+  start = "{rows[0].record} N{rows[0].number} {pass} {rows[0].programmed}"
+  "{start} {range} {average} {cutting_ms(rows)} {held_ms(rows)} {notes.join(", ")}".trim_end()
 }
