@@ -42,6 +42,11 @@ pub fn State.effective_feed(self) -> Feed {
 }
 
 pub fn State.is_at_maximum(self) -> Bool {
+  claim result
+    == (@block is some(block)
+      and not @is_held
+      and block.programmed_feed * @override / 100 >= @machine.max_feed)
+
   @block is not none and not @is_held and @effective_feed() == @machine.max_feed
 }
 
