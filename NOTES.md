@@ -1,10 +1,10 @@
 # Notes
 
 ## Open questions about the spec
-- **Does `--changed` keep a block that was only held, or only limited to the maximum?** Yes, since
-  the effective feed in that row isn't the programmed one. So a held block of `F0` isn't kept.
-- **Is a number of 2^63 or more in `--block` a wrong form?** Yes, so it exits with 2. No job can have
-  such a block.
+- **What does a locked block do on a machine whose knob's range leaves out 100%?** The job is refused,
+  naming the line, before anything is logged. An override of 100% would break rule 6, and any other
+  would report a feed that the tap didn't cut at. To allow it, rule 6 would have to be about the
+  knob's position, and not the override.
 
 ## Rules that must always hold
 1. The feed shown for a block is its programmed feed times the override percentage, rounded down,
@@ -24,13 +24,16 @@
 11. A block's average is never below its lowest feed or above its highest.
 12. After a crash, each line of `blocks` that isn't marked unfinished is the same as without the
     crash.
+13. No turn of the knob changes the feed of a locked block. Its override is 100% throughout.
+14. A turn made during a locked block is never forgotten, even when the job is carried on after a
+    crash. The next block that isn't locked goes by the knob, and so does the job's end.
 
 ## Other rules
 - A block has a row for its start, and another for each turn, hold, resume and `time` line within
   it. The job's end is no block's row.
 - Each job states its machine's maximum feed and knob range, and they're logged with it.
 - A job that turns the knob past its range is refused before anything is logged.
-- A turn before the first block belongs to no block. It sets the override that the first starts with.
+- A turn before the first block belongs to no block. It sets the knob that the first starts with.
 - After a crash, a job may be changed beyond its last logged record. The report doesn't show that.
 - A job file needs no last line, so one that was cut short can run as a shorter job.
 - A line of a job file ends with LF, CR LF or CR, and a comment ends with its line.
@@ -39,6 +42,9 @@
 - Block numbers may repeat or go backward, as in a loop. Each start is a block of its own.
 - A hold stays in force through turns and block starts. Holds don't nest, and a resume with no hold
   is logged but changes nothing.
+- A lock ends with its block, even if the next has the same number. A hold and the machine's maximum
+  apply to a locked block as to any other. The word is `locked`, in lower case.
+- A job that differs from the log in whether a logged block is locked is a different job.
 - A log holds one job. A run is refused if the log isn't the beginning of its job, or if another run
   has the log open. A report can be read during a run, even one that's recovering the log.
 - Recovering from a torn or unsynced record takes room for a copy of the log. Without it, a run is
@@ -56,3 +62,7 @@
   lost file.
 - A crash is refused if its record is past the job's end, or is already in the log.
 - The numbers in `--block` are digits only, as in a job file, so `020` is 20, and `N20` is refused.
+- A number of 2^63 or more in `--block` is a wrong form, and exits with 2.
+- `--changed` keeps a block that was only held, or only limited to the maximum, since the effective
+  feed in that row isn't the programmed one. So a held block of `F0` isn't kept, and a lock alone
+  doesn't keep a block.
