@@ -191,9 +191,10 @@ test "a crash is the same at each record that makes the log's file grow" with sc
 }
 
 test "a record that outgrows the log's file is torn like any other" with scenarios {
+  expect growing_records(widest_block, 1200).has(1197)
   with_tool(() => {
     write_file("job", long_job(widest_block, 1200))
-    expect run_command("run job --log log --crash-at 1189 --crash-point torn").exit_code == 3
+    expect run_command("run job --log log --crash-at 1197 --crash-point torn").exit_code == 3
     expect run_command("run job --log log").exit_code == 0
     expect read_file_bytes("log/flight.torn") is not none
   })
@@ -1043,17 +1044,14 @@ const untimed_log_hex = """
   383130203233332082af2e6e56c1c92c82766bd49b181e19c409140a0a31373938383033353834203d3236380a
   """
 
-fn write_untimed_log() {
-  write_file(
-    "log/flight.0",
-    codec.from_hex(untimed_log_hex.replace("\n", "")) else panic("it's hex"),
-  )
+fn write_old_log(hex: Str) {
+  write_file("log/flight.0", codec.from_hex(hex.replace("\n", "")) else panic("it's hex"))
   write_file("log/flight.1", new_spare)
 }
 
 test "a log from before there was time still reads and carries on" with scenarios {
   with_tool(() => {
-    write_untimed_log()
+    write_old_log(untimed_log_hex)
     expect run_command("report --log log")
       == CommandResult { stdout: cut_report(bracket_report, 8) }
     expect run_command("run job --log log") == CommandResult { stdout: bracket_report }
@@ -1121,7 +1119,7 @@ test "blocks shows a log from before there was time with none" with scenarios {
 
     """
   with_tool(() => {
-    write_untimed_log()
+    write_old_log(untimed_log_hex)
     check_blocks("", CommandResult { stdout: expected + stops_here })
   })
 }
@@ -1239,6 +1237,26 @@ test "blocks can be read while the job is running" with scenarios {
     expect partial.exit_code == 0 and partial.stdout.starts_with(first_rows(timed_blocks, 1))
     expect partial.stdout.count("unfinished") == 1 and partial.stdout.ends_with(stops_here)
     expect process.wait_for_exit(2m) == 0
+    check_blocks("", CommandResult { stdout: timed_blocks })
+  })
+}
+
+// The first eight records of timed.job, from a build whose blocks couldn't be locked.
+const lockless_log_hex = """
+  0a323138343231333439362031200a0a3438363334323235362031352082af2e6e56c15e3b8227536a8919b80b82d025
+  2084001896e00a0a323433393439363135372035352082af2e6e56c1d29519f401e00a0a333132353334313637302038
+  332082af2e6e56c1c92c82766bd49bfb4a19b004e00a0a31343636383330303935203131382082af2e6e56c1d29519e8
+  03fb4a0a0a353639383238343035203134382082af2e6e56c1ce921850fb4a0a0a313832303539353939342031373620
+  82af2e6e56c1d29519b80bfb4a0a0a31343537323339343634203230362082af2e6e56c1c92c82766bd49b14194d01fb
+  4a0a0a31373932343331313432203234322082af2e6e56c1d29519bc02140a0a32363039393739203d3237310a
+  """
+
+test "a log from before there were locks still reads and carries on" with scenarios {
+  with_tool(() => {
+    write_old_log(lockless_log_hex)
+    write_file("job", timed_job)
+    expect run_command("report --log log") == CommandResult { stdout: cut_report(timed_report, 8) }
+    expect run_command("run job --log log") == CommandResult { stdout: timed_report }
     check_blocks("", CommandResult { stdout: timed_blocks })
   })
 }

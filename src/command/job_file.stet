@@ -13,6 +13,7 @@ internal table Problem | message: LogLine {
   no_machine           | "a job has to begin with machine max-feed FEED knob-range LOW HIGH"
   second_machine       | "a job has only one machine"
   knob_out_of_range    | "that's outside the knob's range"
+  lock_out_of_range    | "a locked block runs at 100%, which is outside the knob's range"
 }
 
 internal data Mistake { line_number: Int, problem: Problem }
@@ -90,6 +91,7 @@ fn problem_of(refusal: Refusal) -> Problem {
     :not_started => :no_machine
     :already_started => :second_machine
     :knob_out_of_range => :knob_out_of_range
+    :lock_out_of_range => :lock_out_of_range
     :already_ended => panic("no line of a job file ends the job")
   }
 }

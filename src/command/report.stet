@@ -15,7 +15,7 @@ internal fn row(history: Timeline, index: Int) -> Text {
     block: if state.block is some(block) { "N{block.number}" } else { "-" },
     event: event_name(history.events[index]),
     programmed: if state.block is some(block) { "{block.programmed_feed}" } else { "-" },
-    override: "{state.override}%",
+    override: "{state.override()}%",
     effective: "{state.effective_feed()}",
     note: note(state),
   )

@@ -6,7 +6,10 @@ import ./machine { Feed, Machine, Percent }
 // The N word of a block. Numbers may repeat or go backward, as they do in a loop or a subprogram.
 pub type BlockNumber = Int where 0 <= it
 
-pub data Block { number: BlockNumber, programmed_feed: Feed }
+// The control ignores the knob throughout a block that's locked, as it does while tapping.
+pub data Block { number: BlockNumber, programmed_feed: Feed, is_locked: Bool = false }
+
+const locked_override: Percent = 100
 
 // How long one event lets pass, which is at most a day.
 pub type Milliseconds = Int where 1 <= it <= 86_400_000
@@ -20,32 +23,49 @@ pub type Event =
   | pass_time(Milliseconds)
   | end_job
 
-pub type Refusal = not_started | already_started | already_ended | knob_out_of_range
+pub type Refusal =
+  | not_started
+  | already_started
+  | already_ended
+  | knob_out_of_range
+  | lock_out_of_range
 
 pub type State {
   pub readonly machine: Machine,
   pub readonly block: Block?,  // This is none before the first block, and once the job has ended.
-  pub readonly override: Percent,
+  pub readonly knob: Percent,  // This is where the knob is, even while a lock ignores it.
   pub readonly is_held: Bool,
 }
-  claim @machine.knob.low <= @override <= @machine.knob.high
+  claim @machine.knob.low <= @knob <= @machine.knob.high
+  claim if @block is some(block) and block.is_locked {
+    @machine.knob.low <= 100 <= @machine.knob.high
+  }
+
+pub fn State.is_locked(self) -> Bool { @block is some(block) and block.is_locked }
+
+pub fn State.override(self) -> Percent {
+  claim result == if @block is some(block) and block.is_locked { 100 } else { @knob }
+  claim @machine.knob.low <= result <= @machine.knob.high
+
+  if @is_locked() { locked_override } else { @knob }
+}
 
 pub fn State.effective_feed(self) -> Feed {
   claim if @block is some(block) and not @is_held {
-    result == min(block.programmed_feed * @override / 100, @machine.max_feed)
+    result == min(block.programmed_feed * @override() / 100, @machine.max_feed)
   } else {
     result == 0
   }
 
   block = @block else return 0
-  @machine.effective_feed(block.programmed_feed, @override, @is_held)
+  @machine.effective_feed(block.programmed_feed, @override(), @is_held)
 }
 
 pub fn State.is_at_maximum(self) -> Bool {
   claim result
     == (@block is some(block)
       and not @is_held
-      and block.programmed_feed * @override / 100 >= @machine.max_feed)
+      and block.programmed_feed * @override() / 100 >= @machine.max_feed)
 
   @block is not none and not @is_held and @effective_feed() == @machine.max_feed
 }
@@ -67,22 +87,16 @@ pub fn Timeline.state_after(self, event: Event) -> State fails Refusal {
 
   state = @states.last() else {
     :start_job(machine) = event else fail Refusal.not_started
-    return State {
-      machine,
-      block: none,
-      override: machine.knob.starting_position(),
-      is_held: false,
-    }
+    return State { machine, block: none, knob: machine.knob.starting_position(), is_held: false }
   }
 
   if @has_ended() { fail Refusal.already_ended }
   match event {
     :start_job(_) => fail Refusal.already_started
+    :start_block(block) if block.is_locked and not state.machine.knob.has(locked_override) =>
+      fail Refusal.lock_out_of_range
     :start_block(block) => State { ..state, block }
-    :turn_knob(position) if state.machine.knob.has(position) => State {
-      ..state,
-      override: position,
-    }
+    :turn_knob(position) if state.machine.knob.has(position) => State { ..state, knob: position }
     :turn_knob(_) => fail Refusal.knob_out_of_range
     :hold => State { ..state, is_held: true }
     :resume => State { ..state, is_held: false }
@@ -112,6 +126,8 @@ pub spec fn can_follow(events: [Event], next: Event) -> Bool {
   last = events.last() else return next is :start_job(_)
   last is not :end_job and match next {
     :start_job(_) => false
+    :start_block(block) if block.is_locked =>
+      latest_machine(events) is some(machine) and machine.knob.low <= 100 <= machine.knob.high
     :turn_knob(position) =>
       latest_machine(events) is some(machine) and machine.knob.low <= position <= machine.knob.high
     else => true
@@ -122,7 +138,7 @@ pub spec fn can_follow(events: [Event], next: Event) -> Bool {
 spec fn is_state_after(state: State, events: [Event]) -> Bool {
   latest_machine(events) == state.machine
     and latest_block(events) == state.block
-    and latest_override(events) == state.override
+    and latest_knob(events) == state.knob
     and is_hold_in_force(events) == state.is_held
 }
 
@@ -141,11 +157,11 @@ pub spec fn latest_block(events: [Event]) -> Block? {
   }
 }
 
-spec fn latest_override(events: [Event]) -> Int? {
+spec fn latest_knob(events: [Event]) -> Int? {
   match try events.last() {
     :start_job(machine) => max(machine.knob.low, min(100, machine.knob.high))
     :turn_knob(position) => position
-    else => latest_override(events[..events.size - 1])
+    else => latest_knob(events[..events.size - 1])
   }
 }
 

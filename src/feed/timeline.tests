@@ -6,6 +6,10 @@ fn block(number: BlockNumber, programmed_feed: Feed) -> Event {
   :start_block(Block { number, programmed_feed })
 }
 
+fn locked(number: BlockNumber, programmed_feed: Feed) -> Event {
+  :start_block(Block { number, programmed_feed, is_locked: true })
+}
+
 fn timeline_of(events: [Event]) -> Timeline {
   var timeline = Timeline()
   for event in events { timeline.add(event) }
@@ -46,4 +50,33 @@ test "a job starts once, and nothing comes before its start or after its end" {
   expect timeline_of([:hold]) fails :not_started
   expect timeline_of([start, start]) fails :already_started
   expect timeline_of([start, :end_job, each(start, :hold, :end_job)]) fails :already_ended
+}
+
+test "a locked block ignores the knob, and the next that isn't locked goes by it" {
+  events = [start, :turn_knob(80), locked(10, 400), :turn_knob(50), locked(20, 300), block(20, 300)]
+  expect feeds(events) == [0, 0, 400, 400, 300, 150]
+}
+
+test "a lock ends with the job" {
+  states = timeline_of([start, locked(10, 400), :turn_knob(50), :end_job]).states
+  expect states.map(state => Int(state.override())) == [100, 100, 100, 50]
+}
+
+test "a hold, the maximum and the knob's range all apply to a locked block" {
+  expect feeds([start, :turn_knob(10), locked(10, 3500), :hold, :resume]) == [0, 0, 3000, 0, 3000]
+  expect timeline_of([start, locked(10, 400), :turn_knob(151)]) fails :knob_out_of_range
+}
+
+fn start_with_range(low: Percent, high: Percent) -> Event {
+  :start_job(Machine { max_feed: 3000, knob: KnobRange { low, high } })
+}
+
+test "a block can be locked only if the knob's range has 100%" {
+  for (low, high) in [(0, 100), (100, 100), (100, 150)] {
+    expect feeds([start_with_range(low, high), locked(10, 400)]) == [0, 400]
+  }
+
+  for (low, high) in [(0, 99), (101, 150)] {
+    expect timeline_of([start_with_range(low, high), locked(10, 400)]) fails :lock_out_of_range
+  }
 }
