@@ -1260,3 +1260,109 @@ test "a log from before there were locks still reads and carries on" with scenar
     check_blocks("", CommandResult { stdout: timed_blocks })
   })
 }
+
+test "a locked block cuts at 100%, and its rows say where the knob is" with scenarios {
+  expected = """
+    Maximum feed 3000, knob from 0% to 150%
+    record  block   event        programmed  override  effective
+         1  -       job start             -      100%          0
+         2  N10     block start        1200      100%       1200
+         3  N10     knob turn          1200       80%        960
+         4  N20     block start         400      100%        400  locked, knob at 80%
+         5  N20     knob turn           400      100%        400  locked, knob at 50%
+         6  N30     block start        1000       50%        500
+         7  -       job end               -       50%          0
+
+    """
+  with_tool(() => {
+    start = "machine max-feed 3000 knob-range 0 150\nN10 F1200\n"
+    write_file("job", start + "knob 80\nN20 F400 locked\nknob 50\nN30 F1000\n")
+    expect run_command("run job --log log")
+      == CommandResult { stdout: expected, stderr: new_log_notice }
+  })
+}
+
+const holes_job: [u8] = embed "../examples/holes.job"
+
+const holes_report = """
+  Maximum feed 3000, knob from 0% to 150%
+  record  block   event        programmed  override  effective
+       1  -       job start             -      100%          0
+       2  -       knob turn             -      120%          0
+       3  N10     block start        1000      120%       1200
+       4  N10     1000 ms            1000      120%       1200
+       5  N20     block start         500      100%        500  locked, knob at 120%
+       6  N20     600 ms              500      100%        500  locked, knob at 120%
+       7  N20     knob turn           500      100%        500  locked, knob at 0%
+       8  N20     400 ms              500      100%        500  locked, knob at 0%
+       9  N30     block start         450      100%        450  locked, knob at 0%
+      10  N30     200 ms              450      100%        450  locked, knob at 0%
+      11  N30     hold                450      100%          0  held, locked, knob at 0%
+      12  N30     knob turn           450      100%          0  held, locked, knob at 70%
+      13  N30     3000 ms             450      100%          0  held, locked, knob at 70%
+      14  N30     resume              450      100%        450  locked, knob at 70%
+      15  N30     300 ms              450      100%        450  locked, knob at 70%
+      16  N20     block start         500       70%        350
+      17  N20     800 ms              500       70%        350
+      18  N40     block start        3500      100%       3000  at maximum, locked, knob at 70%
+      19  N40     100 ms             3500      100%       3000  at maximum, locked, knob at 70%
+      20  -       job end               -       70%          0
+
+  """
+
+test "a turn in a locked block isn't forgotten, through a crash at any point" with scenarios {
+  record = each(1..=20)
+  point = each(crash.Point.all)
+  with_tool(() => {
+    write_file("job", holes_job)
+    check_crash(holes_report, record, point)
+  })
+}
+
+fn tear_holes_job() {
+  write_file("job", holes_job)
+  torn = run_command("run job --log log --crash-at 13 --crash-point torn")
+  expect torn.exit_code == 3 and torn.stdout == first_rows(holes_report, 12)
+}
+
+test "a job that locks or unlocks a logged block is a different job" with scenarios {
+  (line, changed) = each(("N20 F500 locked", "N20 F500"), ("N10 F1000", "N10 F1000 locked"))
+  with_tool(() => {
+    tear_holes_job()
+    write_file("other", holes_job.replace(line, changed))
+    check_refused("run other --log log", different_job)
+  })
+}
+
+test "an old log can be carried on into a block that has since been locked" with scenarios {
+  with_tool(() => {
+    write_old_log(lockless_log_hex)
+    write_file("job", timed_job.replace("N40 F50", "N40 F50 locked"))
+    expected = timed_report.replace("100%         50", "100%         50  locked, knob at 100%")
+    expect run_command("run job --log log") == CommandResult { stdout: expected }
+    expect run_command("report --log log") == CommandResult { stdout: expected }
+  })
+}
+
+test "any other third word refuses the job before anything is logged" with scenarios {
+  message = "expected a block's number and its feed, as in N10 F1200 or N20 F400 locked"
+  with_tool(() => {
+    write_file(
+      "job",
+      "machine max-feed 3000 knob-range 0 150\nN10 F1200 locked  # tap\nN20 F400 lock\n",
+    )
+    expect run_command("run job --log log") == failure("\"job\", line 3: {message}")
+    expect log_folder().is_empty()
+  })
+}
+
+const lock_out_of_range = "a locked block runs at 100%, which is outside the knob's range"
+
+test "a lock refuses the job if the knob's range leaves out 100%" with scenarios {
+  range = each("0 99", "101 150")
+  with_tool(() => {
+    write_file("job", "machine max-feed 3000 knob-range {range}\nN10 F1200\nN20 F400 locked\n")
+    expect run_command("run job --log log") == failure("\"job\", line 3: {lock_out_of_range}")
+    expect log_folder().is_empty()
+  })
+}

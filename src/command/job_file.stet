@@ -5,7 +5,7 @@ import feed/timeline { Block, Event, Milliseconds, Refusal, Timeline }
 internal table Problem | message: LogLine {
   unknown_line         | "expected machine, a block such as N10 F1200, knob, hold, resume or time"
   bad_machine          | "expected machine max-feed FEED knob-range LOW HIGH"
-  bad_block            | "expected a block's number and its feed, as in N10 F1200"
+  bad_block            | "expected a block's number and its feed, as in N10 F1200 or N20 F400 locked"
   bad_turn             | "expected knob PERCENT"
   bad_time             | "expected time MILLISECONDS, from 1 to 86400000"
   bad_number           | "expected a whole number, of digits only, that's below 2^63"
@@ -61,10 +61,11 @@ fn parse_event(words: [[u8]]) -> Event fails Problem {
 }
 
 fn parse_block(words: [[u8]]) -> Block fails Problem {
-  [n_word, f_word] = words else fail Problem.bad_block
+  is_locked = words is [_, _, "locked"]
+  [n_word, f_word] = (if is_locked { words[..2] } else { words }) else fail Problem.bad_block
   number = n_word.strip_prefix("N") else fail Problem.bad_block
   feed = f_word.strip_prefix("F") else fail Problem.bad_block
-  Block { number: parse_number(number), programmed_feed: parse_number(feed) }
+  Block { number: parse_number(number), programmed_feed: parse_number(feed), is_locked }
 }
 
 fn parse_range(low_word: [u8], high_word: [u8]) -> KnobRange fails Problem {

@@ -52,13 +52,14 @@ fn Layout.line(self, words: Str) -> List<u8> {
   concat([line, @end.characters])
 }
 
-table Line | words: Str  | event: Event? {
-  blank    | ""          | none
-  block    | "N10 F1200" | :start_block(Block { number: 10, programmed_feed: 1200 })
-  knob     | "knob 80"   | :turn_knob(80)
-  hold     | "hold"      | :hold
-  resume   | "resume"    | :resume
-  time     | "time 1500" | :pass_time(1500)
+table Line | words: Str        | event: Event? {
+  blank    | ""                | none
+  block    | "N10 F1200"       | :start_block(Block { number: 10, programmed_feed: 1200 })
+  locked   | "N20 F400 locked" | :start_block(Block { number: 20, programmed_feed: 400, is_locked: true })
+  knob     | "knob 80"         | :turn_knob(80)
+  hold     | "hold"            | :hold
+  resume   | "resume"          | :resume
+  time     | "time 1500"       | :pass_time(1500)
 }
 
 test "however a job is laid out, every line is read, and a mistake has its own line's number" (
@@ -91,6 +92,20 @@ test "a wrong line is refused" {
   expect second_line_problem(each("N10", "N10 100", "N10 F100 X5")) == :bad_block
   expect second_line_problem(each("knob", "knob 80 90")) == :bad_turn
   expect second_line_problem(each("knob 9", "knob 151")) == :knob_out_of_range
+}
+
+test "only a block's third and last word can be locked" {
+  wrong = each(
+    "F400 lock",
+    "F400 LOCKED",
+    "F400 locked locked",
+    "F400 locked 5",
+    "F400 5 locked",
+    "locked F400",
+    "locked",
+  )
+  expect second_line_problem("N20 {wrong}") == :bad_block
+  expect second_line_problem(each("locked", "hold locked")) == :unknown_line
 }
 
 test "a number is whole, unsigned and below 2^63" {

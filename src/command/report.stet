@@ -61,7 +61,14 @@ table event_name(event: Event) -> Text {
   :end_job        => "job end"
 }
 
-fn note(state: State) -> Str {
+fn note(state: State) -> Text {
+  limit = limit_note(state)
+  if not state.is_locked() { return limit }
+  lock = "locked, knob at {state.knob}%"
+  if limit.is_empty() { lock } else { "{limit}, {lock}" }
+}
+
+fn limit_note(state: State) -> Str {
   if state.is_held { return "held" }
   if state.is_at_maximum() { "at maximum" } else { "" }
 }
