@@ -1366,3 +1366,32 @@ test "a lock refuses the job if the knob's range leaves out 100%" with scenarios
     expect log_folder().is_empty()
   })
 }
+
+test "blocks marks the locked ones, and a lock alone isn't a change" with scenarios {
+  cut_short = """
+    Maximum feed 3000, knob from 0% to 150%
+    record  block   pass  programmed  lowest  highest  average  cutting ms   held ms
+         3  N10        1        1000    1200     1200     1200        1000         0
+         5  N20        1         500     500      500      500        1000         0  locked
+         9  N30        1         450     450      450      450         200         0  held, locked, unfinished
+    Blocks shown: 3 of 3. Cutting: 2200 ms. Held: 0 ms.
+    The log stops here, before the end of the job.
+
+    """
+  changed = """
+    Maximum feed 3000, knob from 0% to 150%
+    record  block   pass  programmed  lowest  highest  average  cutting ms   held ms
+         3  N10        1        1000    1200     1200     1200        1000         0
+         9  N30        1         450     450      450      450         500      3000  held, locked
+        16  N20        2         500     350      350      350         800         0
+        18  N40        1        3500    3000     3000     3000         100         0  at maximum, locked
+    Blocks shown: 4 of 5. Cutting: 2400 ms. Held: 3000 ms.
+
+    """
+  with_tool(() => {
+    tear_holes_job()
+    check_blocks("", CommandResult { stdout: cut_short })
+    expect run_command("run job --log log").stdout == holes_report
+    check_blocks("--changed", CommandResult { stdout: changed })
+  })
+}

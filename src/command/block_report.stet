@@ -45,6 +45,7 @@ fn notes(summary: Summary) -> Text {
   var words = List<Str>()
   if summary.was_held { words.push("held") }
   if summary.was_at_maximum { words.push("at maximum") }
+  if summary.block.is_locked { words.push("locked") }
   if summary.is_unfinished { words.push("unfinished") }
   if words.is_empty() { "" } else { "  {words.join(", ")}" }
 }
