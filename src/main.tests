@@ -241,8 +241,15 @@ fn check_model_blocks(job: model.Job, logged: Int, picking: model.Picking) {
 }
 
 // Checks a job's report and blocks against the model, and takes one log of it through each mishap.
+// A job whose locks its machine refuses is then checked without them.
 fn check_job(job: model.Job, mishaps: [Mishap], picking: model.Picking = model.Picking {}) {
   write_file("job", job.file())
+  if job.refused_line() is some(line) {
+    expect run_command("run job --log log") == failure("\"job\", line {line}: {lock_out_of_range}")
+    expect log_folder().is_empty()
+    return check_job(job.unlocked(), mishaps, picking)
+  }
+
   whole = run_command("run job --log whole").stdout
   expect single_spaced(whole) == job.report()
 
@@ -298,6 +305,10 @@ test "jobs at the extremes of a machine's limits match the model too" with scena
       :resume,
       :time(86_399_999),
       :block(:tiny(0), :tiny(0)),
+      :tap(:tiny(0), :huge(largest)),
+      :knob(:lowest),
+      :time(86_400_000),
+      :knob(:highest),
     ],
   }
 

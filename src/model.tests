@@ -13,7 +13,15 @@ pub type Position = lowest | highest | above_lowest(Number)
 
 pub type Span = Int where 1 <= it <= 86_400_000
 
-pub type Step = block(Number, Number) | knob(Position) | hold | resume | time(Span)
+// A tap is a block that's locked.
+pub type Step =
+  | block(Number, Number)
+  | tap(Number, Number)
+  | knob(Position)
+  | hold
+  | resume
+  | time(Span)
+
 pub data Job { max_feed: Number, knob_ends: (Number, Number), steps: List<Step> }
 
 fn Number.value(self) -> Int {
@@ -38,11 +46,29 @@ fn Job.percent_at(self, position: Position) -> Int {
 // The start and the end have records too.
 pub fn Job.record_count(self) -> Int { @steps.size + 2 }
 
+// The line of the first tap, if the knob's range leaves out 100%.
+pub fn Job.refused_line(self) -> Int? {
+  if @low() <= 100 <= @high() { return none }
+  2 + try @steps.find_where(step => step is :tap(_, _))
+}
+
+pub fn Job.unlocked(self) -> Job {
+  Job {
+    ..self,
+    steps: @steps.map(step => if step is :tap(number, feed) {
+      Step.block(number, feed)
+    } else {
+      step
+    }),
+  }
+}
+
 pub fn Job.file(self) -> Text {
   var file = "machine max-feed {@max_feed.value()} knob-range {@low()} {@high()}\n"
   for step in @steps {
     file.add(match step {
       :block(number, feed) => "N{number.value()} F{feed.value()}\n"
+      :tap(number, feed) => "N{number.value()} F{feed.value()} locked\n"
       :knob(position) => "knob {@percent_at(position)}\n"
       :hold => "hold\n"
       :resume => "resume\n"
@@ -54,7 +80,12 @@ pub fn Job.file(self) -> Text {
 }
 
 // `block` is the number and the programmed feed of the one that's executing.
-data Control { block: (Int, Int)? = none, percent: Int, is_held: Bool = false }
+data Control {
+  block: (Int, Int)? = none,
+  percent: Int,
+  is_held: Bool = false,
+  is_locked: Bool = false,
+}
 
 // The report's lines, with one space between columns.
 pub fn Job.report(self) -> List<Text> {
@@ -67,7 +98,10 @@ pub fn Job.report(self) -> List<Text> {
   ]
   for index, step in @steps {
     match step {
-      :block(number, feed) => control.block = (number.value(), feed.value())
+      :block(number, feed) | :tap(number, feed) => {
+        control.block = (number.value(), feed.value())
+        control.is_locked = step is :tap(_, _)
+      }
       :knob(position) => control.percent = @percent_at(position)
       :hold => control.is_held = true
       :resume => control.is_held = false
@@ -82,6 +116,7 @@ pub fn Job.report(self) -> List<Text> {
 
 table event_name(step: Step) -> Text {
   :block(_, _) => "block start"
+  :tap(_, _)   => "block start"
   :knob(_)     => "knob turn"
   :hold        => "hold"
   :resume      => "resume"
@@ -93,7 +128,8 @@ fn Job.row(self, record: Int, event: Str, control: Control) -> Text {
     return "{record} - {event} - {control.percent}% {if control.is_held { "0 held" } else { "0" }}"
   }
 
-  requested = i128(programmed) * i128(control.percent) / 100
+  percent = if control.is_locked { 100 } else { control.percent }
+  requested = i128(programmed) * i128(percent) / 100
   feed: Text = if control.is_held {
     "0 held"
   } else if requested >= @max_feed.value() {
@@ -102,7 +138,9 @@ fn Job.row(self, record: Int, event: Str, control: Control) -> Text {
     "{requested}"
   }
 
-  "{record} N{number} {event} {programmed} {control.percent}% {feed}"
+  row = "{record} N{number} {event} {programmed} {percent}% {feed}"
+  if not control.is_locked { return row }
+  "{row}{if feed.contains(" ") { "," } else { "" }} locked, knob at {control.percent}%"
 }
 
 pub data Picking { ends: (Number, Number)? = none, only_changed: Bool = false }
@@ -126,7 +164,7 @@ data Row {
   ms: Int,
   programmed: Int,
   feed: Int,
-  note: Text,
+  notes: List<Text>,
 }
 
 fn whole(word: Str) -> Int { word.to_int() else panic("this column has a number") }
@@ -142,12 +180,12 @@ fn read_row(line: Str) -> Row? {
     ms: if words[3] == "ms" { whole(words[2]) } else { 0 },
     programmed: whole(words[percent_at - 1]),
     feed: whole(words[percent_at + 1]),
-    note: words[percent_at + 2..].join(" "),
+    notes: words[percent_at + 2..].join(" ").split_text(", ").map(note => copy note),
   }
 }
 
 fn cutting_ms(rows: [Row]) -> Int { rows.sum(row => row.ms) - held_ms(rows) }
-fn held_ms(rows: [Row]) -> Int { rows.filter(row => row.note == "held").sum(row => row.ms) }
+fn held_ms(rows: [Row]) -> Int { rows.filter(row => row.notes.has("held")).sum(row => row.ms) }
 
 // The lines of `blocks` for a log with this many of the job's records, down to the totals, with one
 // space between columns.
@@ -181,7 +219,7 @@ pub fn Job.blocks(self, logged: Int, picking: Picking) -> List<Text> {
 }
 
 fn block_line(rows: [Row], pass: Int, is_unfinished: Bool) -> Text {
-  cutting = rows.filter(row => row.note != "held")
+  cutting = rows.filter(row => not row.notes.has("held"))
   feeds = cutting.map(row => row.feed).sorted()
   range: Text = if feeds.is_empty() { "- -" } else { "{feeds[0]} {feeds[feeds.size - 1]}" }
 
@@ -189,7 +227,7 @@ fn block_line(rows: [Row], pass: Int, is_unfinished: Bool) -> Text {
   for row in cutting { weighted += i128(row.feed) * i128(row.ms) }
   average: Text = if cutting_ms(rows) == 0 { "-" } else { "{weighted / cutting_ms(rows)}" }
 
-  var notes = ["held", "at maximum"].filter(note => rows.any(row => row.note == note))
+  var notes = ["held", "at maximum", "locked"].filter(note => rows.any(row => row.notes.has(note)))
   if is_unfinished { notes.push("unfinished") }
 
   start = "{rows[0].record} N{rows[0].number} {pass} {rows[0].programmed}"
