@@ -57,6 +57,11 @@ pub fn State.effective_feed(self) -> Feed {
     result == 0
   }
 
+  // A tap keeps in step with the spindle, unless it's held or the machine can't go that fast.
+  claim if @block is some(block) and block.is_locked and not @is_held {
+    result == min(block.programmed_feed, @machine.max_feed)
+  }
+
   block = @block else return 0
   @machine.effective_feed(block.programmed_feed, @override(), @is_held)
 }
@@ -179,4 +184,25 @@ pub proof fn cut_short_matches(whole: Timeline, cut: Timeline) {
   require cut.events.size <= whole.events.size, cut.events == whole.events[..cut.events.size]
 
   claim every i in 0..cut.states.size { cut.states[i] == whole.states[i] }
+}
+
+// No turn of the knob changes the feed of a locked block.
+pub proof fn turn_leaves_locked_feed(history: Timeline, turn: Int) {
+  require 0 < turn < history.events.size, history.events[turn] is :turn_knob(_)
+  require latest_block(history.events[..turn]) is some(block) and block.is_locked
+
+  claim history.states[turn].effective_feed() == history.states[turn - 1].effective_feed()
+}
+
+// A turn is never forgotten, whatever block it was made in. Until the next one, the knob stays
+// where it was put, and is the override wherever there's no lock.
+pub proof fn turn_is_remembered(history: Timeline, turn: Int, position: Percent, later: Int) {
+  require 0 <= turn <= later < history.events.size, history.events[turn] == :turn_knob(position)
+  require every index in turn + 1..later + 1 { history.events[index] is not :turn_knob(_) }
+
+  claim history.states[later].knob == position
+  claim history.states[later].override() == position
+    or (latest_block(history.events[..later + 1]) is some(block) and block.is_locked)
+
+  if later > turn { turn_is_remembered(history, turn, position, later - 1) }
 }
