@@ -37,6 +37,11 @@ log_job 'print (i % 2 ? "N7 F1000" : "time 3")'
 expect_end "499998 N7 249999 1000 1000 1000 1000 3 0" \
   "Blocks shown: 249999 of 249999. Cutting: 749997 ms. Held: 0 ms."
 
+# Locked blocks, each with a turn in it.
+log_job 'print (i % 2 ? "N7 F1000 locked" : "knob 50")'
+expect_end "499998 N7 249999 1000 1000 1000 - 0 0 locked" \
+  "Blocks shown: 249999 of 249999. Cutting: 0 ms. Held: 0 ms."
+
 # One block at the largest feed, for as long as there can be.
 largest=9223372036854775807
 log_job "print (i == 1 ? \"N1 F$largest\" : \"time 86400000\")"
