@@ -69,3 +69,96 @@ README.md or NOTES.md names each of these, so they aren't counted as bugs. But e
 - A million records, kept in memory: `report` and `blocks` each took about half a second.
 
 Real power cuts weren't tried.
+
+## 2027-01-07, a second look, at 32ad3c5
+
+Two more bugs were found. Everything here was seen in the built program. The bug above is still
+there, and the run that changes the count exits with 0 if its own log already had the job's end.
+
+### Bug 1: a run whose folder is replaced as it starts adds its records to another job's log
+
+Two jobs have crashed at the same record. One is carried on, and while that run is starting, its
+folder is moved aside whole and the other job's takes the name. Do this in a folder in memory, where
+each log takes about 15 seconds to make.
+
+    job() { echo 'machine max-feed 3000 knob-range 0 150'; seq -f "N%.0f F$2" $1; }
+    job 1000000 400 > a.job; job 1000000 900 > b.job
+    knobrec run a.job --log L --crash-at 999999 > /dev/null
+    knobrec run b.job --log B --crash-at 999999 > /dev/null
+    knobrec run a.job --log L > printed &
+    sleep 0.2; mv L L.old; mv B L; wait $!
+    knobrec report --log L | tail -4
+
+**Right answer:** the run either carries on a.job's own log, or stops with exit code 1. Either way,
+b.job's log is left as it was, and has no feed of 400. NOTES.md says that a log holds one job.
+README.md lists as proved that a run "adds records only to a log that holds the beginning of its
+job", and the gap that it names for a replaced folder is only about the count.
+
+**What it did,** in six tries of six: the run put the rest of a.job into b.job's log, and **exited
+with 0**. The report has feeds that b.job never cut at, and a job's end, with no warning:
+
+    999999  N999998  block start         900      100%        900
+    1000000  N999999  block start         400      100%        400
+    1000001  N1000000  block start         400      100%        400
+    1000002  -       job end               -      100%          0
+
+Both jobs are then refused in L as "a different job", and L.old has none of the new records.
+
+The move has to come early, and the time for it grows with the log. Here 0.1 to 0.3 seconds did it,
+and 0.4 didn't. To see it with a small log, hold the run back as it starts:
+
+    knobrec run examples/bracket.job --log L --crash-at 5
+    knobrec run examples/holes.job --log B --crash-at 5
+    strace -f -o /dev/null -e inject=unlinkat:delay_enter=2s:when=1 \
+      knobrec run examples/bracket.job --log L &
+    sleep 1; mv L L.old; mv B L; wait $!
+
+The report then has holes.job's first five rows and bracket.job's last five, and exits with 0. There
+are two other outcomes:
+- **The other log is ruined.** With `--crash-at 2` for both, the run exits with 0, and the log is
+  then damaged and gives no rows. That breaks rule 3 in NOTES.md.
+- **A refused run changes it.** In the first example, let B be holes.job torn at record 7. The run is
+  refused with "another program has changed it", but has rewritten both files and added flight.torn.
+  No record is lost, but that breaks rule 7.
+
+### Bug 2, a small one: `run` refuses a folder whose name ends with `/.`
+
+    mkdir L; knobrec run examples/holes.job --log L/.
+
+A script gives such a name as `--log "$PWD/$dir"`, when `dir` is `.`.
+
+**Right answer:** the job is logged in L, with exit code 0. `report` and `blocks` read a log by that
+name, and `run` takes `.`, `L/` and `L/./`. README.md says that a good job isn't turned away.
+
+**What it did:** it logged nothing and exited with 1. It won't carry on a crashed log that way either.
+
+    knobrec: opening the log in L/.: "(an invalid path, such as one with a name that's empty, . or .., or contains a slash)": the path or the operation is invalid
+
+### More gaps, for the owner to decide
+- **A copy of the folder that breaks off usually loses the count too, and so passes for a crash.**
+  README.md gives such a copy as its example of a loss that's noticed, and names a lost count as an
+  exception. But flight.count comes last by name. A finished log of 5,002 records was copied by
+  `cp L/* K`, which stopped at 100 KB. K reported 2,357 rows and "The log stops here", with exit
+  code 0. `cp -r`, and a sorted tar file that was cut short, did the same.
+- **A read error in the count or the spare costs every row,** though the file with the records is
+  whole. Removing the bad file would get them back, but nothing says that it's safe to.
+- **flight.torn keeps only the latest tear.** A second recovery replaces the first one's bytes.
+- **An option that's given twice takes its last value, with no warning.** `--block 1 --block 2` shows
+  only block 2, and `--crash-at 3 --crash-at 5` crashes only at 5.
+
+### Tried, with nothing found
+- 49,260 power cuts in 821 random jobs, up to five in a row. Each was rebuilt from the built program's
+  system calls, keeping a random part of the sectors, sizes and names that weren't synced. No printed
+  row was lost, no alarm was false, and each log carried on to the whole report.
+- About 4,500 reads by `blocks` beside a run at full speed, some of them slowed at each system call.
+- A log's files overwritten in place, cut or removed under a waiting run, and overwritten under a
+  report. Signals, limits on file size and open files, and a full or closed standard error.
+- 315 holes of 512 bytes to 2 MB inside a log, whether overwritten, dropped or repeated, and a copy
+  that changed line endings. Each was reported as damage.
+- 40 forms of a folder's name, each with a crash, a recovery and a lost spare. A copy made of hard
+  links, and other files under the log's own names.
+- 224 crashed logs from four earlier builds, back to the first. They read and carry on the same.
+- Three million records through two recoveries, block numbers at even strides, a comment of 100 MB,
+  and 100 MB of rubbish over a log's end. Apart from logging the records, none took over 7 seconds.
+
+Real power cuts still weren't tried, nor was a user without the right to write the log.
