@@ -230,3 +230,41 @@ test "a whole record that can't come next is damage, and isn't skipped" {
   recorder.end()
   expect events_unless_damaged() is none
 }
+
+fn files_in(folder: Str) -> Map<Text, List<u8>> {
+  Map.of(io.list_names("./{folder}"), name => (name, io.read("./{folder}/{name}")))
+}
+
+// Moves the log's folder aside, and gives its name to another job's log of three records.
+fn replace_folder() {
+  var other = hold("other").open()
+  other.record(:start_job(Machine { max_feed: 900, knob: KnobRange { low: 0, high: 150 } }))
+  for event in job[1..3] { other.record(event) }
+  other.save_count()
+  other.end()
+  io.rename("log", "aside")
+  io.rename("other", "log")
+}
+
+test "a log that was read is the one that's added to, though another has taken its name" {
+  recorder_after(3).end()
+  held = hold("log")
+  replace_folder()
+  others_files = files_in("log")
+  var recorder = held.open()
+  recorder.record(job[3])
+  expect files_in("log") == others_files
+  expect replay("aside").history.events == job[..4]
+}
+
+test "a count is saved beside its own log, though another has taken its name" {
+  var recorder = recorder_after(4)
+  has_count = each(false, true)
+  if has_count { recorder.save_count() }
+  recorder.record(job[4])
+  replace_folder()
+  others_files = files_in("log")
+  recorder.save_count()
+  expect files_in("log") == others_files
+  expect replay("aside").counted == 5
+}
