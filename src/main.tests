@@ -1,5 +1,6 @@
 // These tests run the real main on a simulated machine.
 import codec
+import file_details
 import sim
 import system { FakeDisk }
 import tasks
@@ -1404,5 +1405,119 @@ test "blocks marks the locked ones, and a lock alone isn't a change" with scenar
     check_blocks("", CommandResult { stdout: cut_short })
     expect run_command("run job --log log").stdout == holes_report
     check_blocks("--changed", CommandResult { stdout: changed })
+  })
+}
+
+// The files in a folder, by name.
+fn files_in(folder: Str) -> Map<Text, List<u8>> {
+  var files = Map<Text, List<u8>>()
+  for path, contents in scenarios.main_host().edit_disk(disk => disk.files) {
+    if path.strip_prefix("{folder}/") is some(name) { files[name] = contents }
+  }
+
+  files
+}
+
+// What a user may do to the folder that shop/log names, while a run is using it.
+type Upheaval = moved | removed | replaced | removed_and_replaced | parent_replaced | link_repointed
+
+// Returns the folders that then have the run's own log, if it's left, and the other job's.
+fn upheave(upheaval: Upheaval) -> (Text?, Text) {
+  scenarios.main_host().run_function(() => match upheaval {
+    :moved => {
+      io.rename("shop/log", "aside")
+      ("aside", "rival/log")
+    }
+    :removed => {
+      io.remove_tree("shop/log")
+      (none, "rival/log")
+    }
+    :replaced => {
+      io.rename("shop/log", "aside")
+      io.rename("rival/log", "shop/log")
+      ("aside", "shop/log")
+    }
+    :removed_and_replaced => {
+      io.remove_tree("shop/log")
+      io.rename("rival/log", "shop/log")
+      (none, "shop/log")
+    }
+    :parent_replaced => {
+      io.rename("shop", "aside")
+      io.rename("rival", "shop")
+      ("aside/log", "shop/log")
+    }
+    :link_repointed => {
+      io.remove("shop/log")
+      file_details.make_symlink("../rival/log", "shop/log")
+      ("shop/linked", "rival/log")
+    }
+  })
+}
+
+// Logs a job as far as a crash at this record.
+fn log_until(job: Str, folder: Str, last: crash.Crash) {
+  options = "--crash-at {last.record} --crash-point {last.point.name}"
+  expect run_command("run {job} --log {folder} {options}").exit_code == 3
+}
+
+// Disturbs a run's folder just before one of its file operations, and returns false if it has
+// fewer. The other job's log had the same crash as the run's own, so that the two look alike.
+fn check_upheaval(upheaval: Upheaval, operation: Int, job: Str, earlier: crash.Crash?) -> Bool {
+  write_file("job", job)
+  write_file("other", job.replace("3000", "900"))
+  whole = run_command("run job --log whole").stdout
+  scenarios.main_host().run_function(() => if upheaval is :link_repointed {
+    io.make_folders("shop/linked")
+    file_details.make_symlink("linked", "shop/log")
+  } else {
+    io.make_folders("shop/log")
+  })
+
+  if earlier is some(last) { log_until("job", "shop/log", last) }
+  log_until("other", "rival/log", earlier else crash.Crash { record: 2, point: :torn })
+  others_files = files_in("rival/log")
+  (run, folders) = sim.pause_at_file_operation(
+    operation,
+    1m,
+    () => run_command("run job --log shop/log"),
+    _ => upheave(upheaval),
+  )
+
+  (own_folder, others_folder) = folders else return false
+  expect files_in(others_folder) == others_files
+  expect run.exit_code is 0 | 1 and whole.starts_with(run.stdout)
+  if run.exit_code == 0 { expect run.stdout == whole }
+
+  // A run that finds no folder begins a new log, but only if it hadn't yet read its own.
+  is_begun_anew = upheaval is :moved | :removed and not files_in("shop/log").is_empty()
+  if is_begun_anew { expect run.exit_code == 0 }
+
+  folder = (if is_begun_anew { "shop/log" } else { own_folder }) else return true
+  if not run.stdout.is_empty() {
+    check_no_alarm(run_command("report --log {folder}"), whole, run.stdout)
+  }
+
+  true
+}
+
+test "whenever its folder is moved, removed or replaced, a run changes no log but its own"
+    with scenarios {
+  set_time_limit(120s)
+
+  // The run makes the log, recovers it, adds to it, counts its end, or counts it before adding.
+  start: (Int, crash.Crash?) = each(
+    (3, none),
+    (3, crash.Crash { record: 3, point: :torn }),
+    (3, crash.Crash { record: 2, point: :after }),
+    (3, crash.Crash { record: 3, point: :after }),
+    (101, crash.Crash { record: 100, point: :after }),
+  )
+  (record_count, earlier) = start
+  upheaval = each(Upheaval.all)
+  operation = each(1..=200)
+  with_tool(() => {
+    was_disturbed = check_upheaval(upheaval, operation, job_of(record_count), earlier)
+    if operation == 200 { expect not was_disturbed }  // So no operation was left out.
   })
 }
