@@ -68,6 +68,16 @@ test "a missing job, log or option is reported" with scenarios {
   })
 }
 
+test "a folder's name may end with /., whether or not the folder exists" with scenarios {
+  has_log = each(false, true)
+  with_tool(() => {
+    if has_log { _ = run_command("run job --log log --crash-at 4") }
+    run = run_command("run job --log log/.")
+    expect run.exit_code == 0 and run.stdout == bracket_report
+    expect run_command("report --log log") == CommandResult { stdout: bracket_report }
+  })
+}
+
 test "running a finished job again logs nothing more" with scenarios {
   with_tool(() => {
     _ = run_command("run job --log log")
