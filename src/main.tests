@@ -78,6 +78,29 @@ test "a folder's name may end with /., whether or not the folder exists" with sc
   })
 }
 
+test "however a folder's name is spelled, each command uses the same log" with scenarios {
+  start = each("", "./", "/here/")
+  middle = each("/", "//", "/./")
+  end = each("", "/", "/.", "/./", "//.", "/./.", "/.//")
+  point: crash.Point = each(:torn, :after)
+  name = "{start}shop{middle}log{end}"
+  with_tool(() => {
+    crashed = run_command("run job --log {name} --crash-at 4 --crash-point {point.name}")
+    expect crashed.exit_code == 3
+    scenarios.power_loss()
+    expect run_command("report --log shop/log")
+      == CommandResult { stdout: crashed.stdout + stops_here }
+
+    run = run_command("run job --log {name}")
+    expect run.exit_code == 0 and run.stdout == bracket_report
+    for command in ["report", "blocks"] {
+      expect run_command("{command} --log {name}") == run_command("{command} --log shop/log")
+    }
+
+    expect run_command("report --log shop/log") == CommandResult { stdout: bracket_report }
+  })
+}
+
 test "running a finished job again logs nothing more" with scenarios {
   with_tool(() => {
     _ = run_command("run job --log log")
