@@ -27,6 +27,7 @@
 13. No turn of the knob changes the feed of a locked block. Its override is 100% throughout.
 14. A turn made during a locked block is never forgotten, even when the job is carried on after a
     crash. The next block that isn't locked goes by the knob, and so does the job's end.
+15. A run never changes any log but the one that it read.
 
 ## Other rules
 - A block has a row for its start, and another for each turn, hold, resume and `time` line within

@@ -503,7 +503,7 @@ test "a recovery at any point in a report doesn't spoil it" with scenarios {
 
   // A recovery empties the old file before it marks it as the spare, and may be stopped in between.
   is_old_file_empty = each(false, true)
-  operation = each(1..=24)
+  operation = each(1..=40)
   with_tool(() => {
     tear_fifth_record(has_spare)
     (report, was_paused) = sim.pause_at_file_operation(
@@ -517,7 +517,7 @@ test "a recovery at any point in a report doesn't spoil it" with scenarios {
       },
     )
 
-    if operation == 24 { expect was_paused is none }  // So no operation was left out.
+    if operation == 40 { expect was_paused is none }  // So no operation was left out.
     expect report == CommandResult { stdout: cut_report(bracket_report, 4) }
   })
 }
@@ -535,7 +535,7 @@ test "a report and a recovery can overlap in any way" with scenarios {
 
 test "a report at any point in a recovery has every confirmed record" with scenarios {
   has_spare = each(true, false)
-  operation = each(1..=140)
+  operation = each(1..=200)
   with_tool(() => {
     tear_fifth_record(has_spare)
     (_, report) = sim.pause_at_file_operation(
@@ -545,7 +545,7 @@ test "a report at any point in a recovery has every confirmed record" with scena
       _ => run_command("report --log log"),
     )
 
-    if operation == 140 { expect report is none }  // So no operation was left out.
+    if operation == 200 { expect report is none }  // So no operation was left out.
     if report is some(result) {
       expect result == CommandResult { stdout: cut_report(bracket_report, 4) }
     }
@@ -700,7 +700,7 @@ test "whatever state a log is in, a run that's refused for what it holds changes
 
 test "a run that's refused changes nothing, whenever another run tears the log" with scenarios {
   has_log = each(false, true)
-  operation = each(1..=120)
+  operation = each(1..=180)
   with_tool(() => {
     write_file("other", bracket_job.replace("knob 80", "knob 70"))
     if has_log { _ = run_command("run job --log log --crash-at 2") }
@@ -714,7 +714,7 @@ test "a run that's refused changes nothing, whenever another run tears the log" 
       },
     )
 
-    if operation == 120 { expect left_by_rival is none }  // So no operation was left out.
+    if operation == 180 { expect left_by_rival is none }  // So no operation was left out.
     if other.exit_code != 3 {
       expect other == failure(different_job)
       expect log_folder() == left_by_rival
@@ -951,7 +951,7 @@ test "with no room for the count, a run fails and can be carried on" with scenar
 }
 
 test "a run that ends at any point in a report raises no false alarm" with scenarios {
-  operation = each(1..=30)
+  operation = each(1..=40)
   with_tool(() => {
     whole = begin_counted_job()
     (report, run) = sim.pause_at_file_operation(
@@ -961,7 +961,7 @@ test "a run that ends at any point in a report raises no false alarm" with scena
       _ => run_command("run job --log log"),
     )
 
-    if operation == 30 { expect run is none }  // So no operation was left out.
+    if operation == 40 { expect run is none }  // So no operation was left out.
     check_no_alarm(report, whole, first_rows(whole, 99))
   })
 }

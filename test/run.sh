@@ -84,3 +84,21 @@ code=0
 [ $code = 1 ] && [ ! -s printed ] || fail "a run on a cut log exited with $code, or printed rows"
 [ "$(cat err)" = "knobrec: the log in long has lost its end" ] || fail "the run said: $(cat err)"
 diff -r before long
+
+# A run that's waiting for its reader leaves alone a log that takes its folder's name meanwhile.
+make_job 10 > small
+"$PROGRAM" run job --log moved --crash-at 2500 > printed 2> err || true
+"$PROGRAM" run job --log moved > pipe 2> err &
+recorder=$!
+{
+  IFS= read -r row
+  mv moved aside
+  "$PROGRAM" run small --log moved > printed 2> err
+  cp -R moved untouched
+  cat > printed
+} < pipe
+code=0
+wait $recorder || code=$?
+[ $code = 1 ] || fail "a run whose folder was replaced exited with $code"
+diff -r untouched moved
+"$PROGRAM" run job --log aside 2> err | cmp - whole

@@ -7,6 +7,7 @@
 // torn one can't be read as a larger count and raise a false alarm.
 import crc
 import io
+import ./log_folder { LogFolder }
 
 const file_name = "flight.count"
 const entry_size = 12
@@ -26,21 +27,23 @@ fn count_in(contents: [u8]) -> Size {
   contents.chunks(entry_size).filter_map(entry => decode(entry)).max() else 0
 }
 
-internal fn read(folder: Path) -> Size fails io.Error {
-  count_in(io.read("{folder}/{file_name}") catch io.Error { reason: :missing, .. } { return 0 })
+internal fn read(folder: LogFolder) -> Size fails io.Error {
+  count_in(folder.open_file(file_name).read_all() catch io.Error { reason: :missing, .. } {
+    return 0
+  })
 }
 
 // Makes the file anew. The count can't be read until its bytes are synced.
-internal fn replace(folder: Path, records: Size) fails io.Error {
-  io.save("{folder}/{file_name}", encode(records))
+internal fn replace(folder: LogFolder, records: Size) fails io.Error {
+  folder.editable().save(folder.follow(file_name), encode(records))
 }
 
 // This is much quicker than `replace`, but if it's cut short, it may leave an entry that's torn, or
 // one that can be read and isn't synced. So only the run that made the file may add to it.
-internal fn add(folder: Path, records: Size) fails io.Error {
-  file = io.open_to_write("{folder}/{file_name}")
+internal fn add(folder: LogFolder, records: Size) fails io.Error {
+  file = folder.editable().open_to_write(folder.follow(file_name))
   file.add(encode(records))
   file.sync()
 }
 
-internal fn remove(folder: Path) fails io.Error { io.remove("{folder}/{file_name}") }
+internal fn remove(folder: LogFolder) fails io.Error { folder.editable().remove(file_name) }

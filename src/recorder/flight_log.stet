@@ -6,6 +6,7 @@ import io
 import feed/timeline { Event, Refusal, Timeline }
 import server/wal
 import ./count_file
+import ./log_folder { LogFolder }
 import ./lost_file { EmptyIfMissing }
 import ./records
 
@@ -31,11 +32,11 @@ pub type Replayed {
 pub fn Replayed.has_lost_end(self) -> Bool { @history.events.size < @counted }
 
 // A log that has been read but not changed, and that no other recorder can change meanwhile.
-pub unique type HeldLog { folder: Path, lock: io.Lock, pub readonly replayed: Replayed }
+pub unique type HeldLog { folder: LogFolder, lock: io.Lock, pub readonly replayed: Replayed }
 
 // The log never makes a checkpoint, since the report needs every record.
 pub unique type Recorder {
-  folder: Path,
+  folder: LogFolder,
   log: wal.BlockingLog,
   lock: io.Lock,
   pub readonly history: Timeline,
@@ -48,21 +49,29 @@ pub unique type Recorder {
 
 // Keeps other recorders out of the folder, and reads its log, if it has one. Opening a log rewrites
 // its files, so a run decides from this whether to go ahead.
-pub fn hold(folder: Path) -> HeldLog fails error.Error {
-  claim never uses files except [files.read, io.lock, io.make_private_folders]
+pub fn hold(path: Path) -> HeldLog fails error.Error {
+  claim never uses files except [
+    files.read,
+    io.make_private_folders,
+    LogFolder.open_to_edit,
+    LogFolder.editable,
+    io.Folder.lock,
+  ]
 
   // It reads the log under the lock, and takes it as empty only if there's none.
-  claim before replay(_) { io.lock returned _ }
+  claim before read(_) { io.Folder.lock returned _ }
   claim if succeeds {
-    (any replay(_) returned replayed { identical(replayed, result.replayed) })
-      or replay failed error.Error { cause: :missing, .. }
+    (any read(_) returned replayed { identical(replayed, result.replayed) })
+      or read failed error.Error { cause: :missing, .. }
   }
 
   {
+    if io.stat(path) is none { io.make_private_folders(path) }
+    folder = LogFolder.open_to_edit(path)
+
     // The lock is on the folder, since a lock file would be one more file in it.
-    if io.stat(folder) is none { io.make_private_folders(folder) }
-    lock = io.lock("{folder}/", wait: 0s)
-    replayed = replay(folder) catch error.Error { cause: :missing, .. } {
+    lock = folder.editable().lock(wait: 0s)
+    replayed = read(folder) catch error.Error { cause: :missing, .. } {
       Replayed { history: Timeline(), counted: 0, confirmed: proof_only([]) }
     }
 
@@ -92,10 +101,12 @@ pub fn HeldLog.open(take self) -> Recorder fails error.Error {
 
   // These are the records that `hold` replayed, and replaying them again would slow a run down.
   var found = 0
-  log = wal.open_blocking(@folder, log_name, _ => {
-    found += 1
-    true
-  })
+  log = with Disk, Fs = @folder {
+    wal.open_blocking(@folder.path, log_name, _ => {
+      found += 1
+      true
+    })
+  }
 
   if found != history.events.size { fail error.other("another program has changed it") }
 
@@ -111,7 +122,9 @@ pub fn HeldLog.open(take self) -> Recorder fails error.Error {
 }
 
 // Logs an event. If this returns, the record is confirmed, and will survive any crash.
-pub fn Recorder.record(edit self, event: Event) fails Refusal | error.Error {
+// It changes only files that are already open, and soon fails if their folder has been moved.
+pub fn Recorder.record(edit self, event: Event) fails Refusal | error.Error
+    uses files.read, Disk.write_at, Disk.sync, Disk.resize, Disk.truncate_and_reopen, tasks, Log {
   claim if succeeds {
     wal.BlockingLog.append returned _ and @history.events == old @history.events + [event]
   } else {
@@ -175,8 +188,17 @@ fn note_confirmed(edit confirmed: Confirmed, saved: [u8]) {
 }
 
 // Rebuilds a job from its log, without changing the log or keeping a recorder out.
-pub fn replay(folder: Path) -> Replayed fails error.Error | io.Error
+pub fn replay(path: Path) -> Replayed fails error.Error | io.Error
     uses files.read, tasks, Disk.implement {
+  claim if succeeds {
+    any read(_) returned replayed { identical(replayed, result) }
+  }
+
+  folder = LogFolder.open_to_read(path) catch e { fail e.error() }
+  read(folder)
+}
+
+fn read(folder: LogFolder) -> Replayed fails error.Error | io.Error {
   claim if succeeds {
     any read_once(_) returned replayed { identical(replayed, result) }
   }
@@ -190,7 +212,7 @@ pub fn replay(folder: Path) -> Replayed fails error.Error | io.Error
   read_once(folder)
 }
 
-fn read_once(folder: Path) -> Replayed fails error.Error | io.Error {
+fn read_once(folder: LogFolder) -> Replayed fails error.Error | io.Error {
   claim if succeeds {
     every count_file.read(_) returned count { result.counted == count }
   }
@@ -204,7 +226,7 @@ fn read_once(folder: Path) -> Replayed fails error.Error | io.Error {
   var history = Timeline()
   var confirmed: Confirmed = proof_only([])
   with Disk = EmptyIfMissing { folder, file_name: lost } {
-    wal.read(folder, log_name, saved => {
+    wal.read(folder.path, log_name, saved => {
       is_accepted = records.replay(edit history, saved)
       if is_accepted { note_confirmed(edit confirmed, saved) }
       is_accepted

@@ -169,13 +169,44 @@ test "a link that leads nowhere is a lost file like any other" {
   }
 }
 
+test "a file may be a link to another in the log's folder, but not to one outside it" {
+  var recorder = recorder_after(3)
+  recorder.save_count()
+  recorder.end()
+  io.make_folders("log/sub")
+  name = each("flight.0", "flight.1", "flight.count")
+  link: (Path, Path) = each(
+    ("kept", "log/kept"),
+    ("./sub/kept", "log/sub/kept"),
+    ("sub/../kept", "log/kept"),
+    ("/here/log/kept", "log/kept"),
+    ("../kept", "kept"),
+    ("/here/kept", "kept"),
+  )
+  (target, place) = link
+  io.rename("log/{name}", place)
+  file_details.make_symlink(target, "log/{name}")
+  if Fs.files.has("kept") {
+    expect replay("log") fails io.Error { reason: :denied, .. }
+    expect hold("log") fails error.Error { .. }
+    return
+  }
+
+  expect replay("log").counted == 3
+  recorder = hold("log").open()
+  for event in job[3..] { recorder.record(event) }
+  recorder.save_count()
+  expect replay("log").history.events == job and replay("log").counted == job.size
+  expect io.stat_no_follow("log/{name}")?.kind is :link
+}
+
 test "a log with a lost file is read without opening anything outside its folder" {
   _ = log_whole_job(is_recovered: false)
   io.remove("log/flight.1")
   earlier_calls = Disk.open.calls.size
   expect replay("log").history.events == job
   for call in Disk.open.calls[earlier_calls..] {
-    expect call.args.at is :path(path) and path.display().cut('/').0 == "log"
+    expect call.args.at is :below(_, _) or (call.args.at is :path(path) and path.display() == "log")
   }
 }
 
@@ -246,15 +277,15 @@ fn replace_folder() {
   io.rename("other", "log")
 }
 
-test "a log that was read is the one that's added to, though another has taken its name" {
+test "a log isn't added to because it has taken the name of the one that was read" {
   recorder_after(3).end()
   held = hold("log")
   replace_folder()
   others_files = files_in("log")
   var recorder = held.open()
-  recorder.record(job[3])
+  expect recorder.record(job[3]) fails error.Error { .. }
   expect files_in("log") == others_files
-  expect replay("aside").history.events == job[..4]
+  expect replay("aside").history.events == job[..3]
 }
 
 test "a count is saved beside its own log, though another has taken its name" {

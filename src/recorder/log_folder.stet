@@ -1,0 +1,131 @@
+// A log's folder, held open.
+//
+// A path may lead to another log at any moment, since a folder can be moved or replaced. So the
+// path is followed once, and each of the log's files is then found below the folder that it led to.
+import file_details
+import io
+import system { At, FileAccess, FolderAccess, FsError, OpenFile, OpenMode }
+import unix { FileInfo, Metadata }
+
+// As many as Linux follows.
+const max_links = 40
+
+// This isn't an io.Folder, since code that may only read files can't open one of those.
+internal type LogFolder { pub readonly path: Path, handle: OpenFile }
+
+internal fn LogFolder.open_to_read(path: Path) -> LogFolder fails io.Error {
+  LogFolder { path, handle: io.open(path).into_handle() }
+}
+
+internal fn LogFolder.open_to_edit(path: Path) -> LogFolder fails io.Error {
+  LogFolder { path, handle: io.Folder.open_to_edit(path).into_handle() }
+}
+
+// The same folder, to change its files or lock it.
+internal fn LogFolder.editable(self) -> io.Folder fails io.Error {
+  file_details.folder_of(@open_file(""))
+}
+
+internal fn LogFolder.open_file(self, name: Str) -> io.File fails io.Error {
+  match Disk.open(@below(@follow(name)), :read, :default) {
+    :ok(handle) => io.File.of(handle, @name_of(name))
+    :failed(reason) => fail @error(name, reason)
+  }
+}
+
+// A link that leads nowhere can't be opened, so it doesn't count.
+internal fn LogFolder.has(self, name: Str) -> Bool fails io.Error {
+  @stat(@follow(name)) is not none
+}
+
+// Returns where a name leads within this folder, since an open folder follows no link by itself.
+internal fn LogFolder.follow(self, name: Str) -> Text fails io.Error {
+  var found = copy name
+  for _ in 0..=max_links {
+    if @stat(found)?.kind is not :link { return found }
+    found = @link_target(found) else fail @error(name, :denied)
+  }
+
+  fail @error(name, :invalid)
+}
+
+// Turns this folder's path, or one that begins with it, into a place below the open folder.
+internal fn LogFolder.locate(self, at: At) -> At fails io.Error {
+  :path(path) = at else return at
+  rest = path.encoded().strip_prefix(@path.encoded()) else fail io.error(path, :denied)
+  @below(@follow(plain_names(rest) else fail io.error(path, :denied)))
+}
+
+fn LogFolder.below(self, name: Str) -> At { @handle.below(system.raw_name_bytes(name)) }
+
+fn LogFolder.name_of(self, name: Str) -> Text {
+  if name.is_empty() { @path.display() } else { "{@path.display()}/{name}" }
+}
+
+fn LogFolder.error(self, name: Str, reason: FsError) -> io.Error {
+  io.Error { path: @name_of(name), reason }
+}
+
+fn LogFolder.stat(self, name: Str) -> Metadata? fails io.Error {
+  match FileInfo.stat(@below(name), false) {
+    :ok(metadata) => metadata
+    :failed(:missing) => none
+    :failed(reason) => fail @error(name, reason)
+  }
+}
+
+// Returns none if the link can't be read, or leads out of this folder.
+fn LogFolder.link_target(self, link: Str) -> Text? {
+  :ok(bytes) = FileInfo.read_link_in(@handle, system.raw_name_bytes(link)) else return none
+  target = system.decode_file_name(bytes)
+  if not target.starts_with("/") { return plain_names(target) }
+
+  :ok(top) = FileInfo.real_path_of(@handle) else return none
+  plain_names(try target.strip_prefix("{top}/"))
+}
+
+// Returns a relative path without its empty, `.` and `..` names, or none if it climbs out.
+fn plain_names(path: Str) -> Text? {
+  var names = List<Str>()
+  for name in path.split('/') {
+    match name {
+      "" | "." => {}
+      ".." => _ = try names.pop()
+      else => names.push(name)
+    }
+  }
+
+  names.join("/")
+}
+
+// server/wal takes only a path. With these two providers, what it names is found below this folder.
+pub LogFolder is Disk {
+  fn open(self, at: At, mode: OpenMode, access: FileAccess) -> Disk.open {
+    below = @locate(at) catch e { return :failed(e.reason) }
+    Disk.open(below, mode, access)
+  }
+
+  forward open_like, open_to_change, open_above, save_target, draft, draft_in_turn, draft_like
+  forward create_to_replace, publish, copy_range, read_at, read_at_yielding, write_at, sync
+  forward sync_yielding, resize, reserve, truncate_and_reopen, size, stat_file, lock, is_locked
+  forward sync_parent, unlink, keep_open, free_space, close, real_path
+}
+
+pub LogFolder is Fs {
+  fn list(self, at: At) -> Fs.list {
+    below = @locate(at) catch e { return :failed(e.reason) }
+    Fs.list(below)
+  }
+
+  fn remove(self, at: At) -> Fs.remove {
+    below = @locate(at) catch e { return :failed(e.reason) }
+    Fs.remove(below)
+  }
+
+  // A folder that has been removed stays removed.
+  fn mkdir_above(self, _at: At, _end: Int, _access: FolderAccess) -> Fs.mkdir_above {
+    :failed(:missing)
+  }
+
+  forward begin, read, write, list_with_stat, stat_path, prefetch, mkdir, rename
+}
