@@ -266,13 +266,18 @@ fn files_in(folder: Str) -> Map<Text, List<u8>> {
   Map.of(io.list_names("./{folder}"), name => (name, io.read("./{folder}/{name}")))
 }
 
-// Moves the log's folder aside, and gives its name to another job's log of three records.
-fn replace_folder() {
+// Logs and counts three records of another job.
+fn log_other_job() {
   var other = hold("other").open()
   other.record(:start_job(Machine { max_feed: 900, knob: KnobRange { low: 0, high: 150 } }))
   for event in job[1..3] { other.record(event) }
   other.save_count()
   other.end()
+}
+
+// Moves the log's folder aside, and gives its name to another job's log.
+fn replace_folder() {
+  log_other_job()
   io.rename("log", "aside")
   io.rename("other", "log")
 }
@@ -298,4 +303,39 @@ test "a count is saved beside its own log, though another has taken its name" {
   recorder.save_count()
   expect files_in("log") == others_files
   expect replay("aside").counted == 5
+}
+
+// Puts another job's log in place of the files in the log's folder, as `mv` or `cp` would.
+fn replace_files(is_copied: Bool) {
+  log_other_job()
+  Fs.time += 1_000_000_000
+  for name, contents in files_in("other") {
+    if is_copied {
+      file = io.open_to_write("log/{name}")
+      file.resize(0)
+      file.add(contents)
+    } else {
+      io.rename("other/{name}", "log/{name}")
+    }
+  }
+}
+
+test "a log whose files were replaced after it was read isn't opened" {
+  recorder_after(3).end()
+  held = hold("log")
+  replace_files(is_copied: each(false, true))
+  others_files = files_in("log")
+  expect held.open() fails error.Error { .. }
+  expect files_in("log") == others_files
+}
+
+test "a count isn't saved once another log's files have replaced the recorder's" {
+  var recorder = recorder_after(3)
+  has_count = each(false, true)
+  if has_count { recorder.save_count() }
+  for event in job[3..each(4, job.size)] { recorder.record(event) }
+  replace_files(is_copied: each(false, true))
+  others_files = files_in("log")
+  expect recorder.save_count() fails io.Error { reason: :changed, .. }
+  expect files_in("log") == others_files
 }
