@@ -54,6 +54,7 @@
 - A torn last record is dropped, and the next run keeps its bytes in flight.torn.
 - A run that can't save the count, as on a full disk, stops with exit code 1, even if the whole job
   is logged. Running it again once there's room saves the count.
+- A run stops with exit code 1 if another program changes or removes its count.
 - A log that's cut within its heading, or within the copy that a recovery made, is damaged, and gives
   no rows. A log that was recovered after record 5,000 has that many in its copy.
 - A folder with a count, but neither of the log's files, has no log. A run begins a new one there.

@@ -3,6 +3,7 @@ pub module
 
 import error
 import io
+import system { Stat }
 import feed/timeline { Event, Refusal, Timeline }
 import server/wal
 import ./count_file
@@ -32,7 +33,12 @@ pub type Replayed {
 pub fn Replayed.has_lost_end(self) -> Bool { @history.events.size < @counted }
 
 // A log that has been read but not changed, and that no other recorder can change meanwhile.
-pub unique type HeldLog { folder: LogFolder, lock: io.Lock, pub readonly replayed: Replayed }
+pub unique type HeldLog {
+  folder: LogFolder,
+  lock: io.Lock,
+  seen: List<Stat?>,  // Its files, just before they were read.
+  pub readonly replayed: Replayed,
+}
 
 // The log never makes a checkpoint, since the report needs every record.
 pub unique type Recorder {
@@ -41,6 +47,7 @@ pub unique type Recorder {
   lock: io.Lock,
   pub readonly history: Timeline,
   pub readonly counted: Size,  // This many are known to be in the saved count.
+  seen_count: Stat?,           // The count's file, as this recorder found it or left it.
   confirmed: Confirmed,
 }
   // This is what records.replay_rebuilds_history needs of a log.
@@ -71,14 +78,20 @@ pub fn hold(path: Path) -> HeldLog fails error.Error {
 
     // The lock is on the folder, since a lock file would be one more file in it.
     lock = folder.editable().lock(wait: 0s)
+    seen = file_stats(folder)
     replayed = read(folder) catch error.Error { cause: :missing, .. } {
       Replayed { history: Timeline(), counted: 0, confirmed: proof_only([]) }
     }
 
-    HeldLog { folder, lock, replayed }
+    HeldLog { folder, lock, seen, replayed }
   } catch io.Error(e) {
     fail e.error()
   }
+}
+
+// These change if another log's files are moved or copied into the folder.
+fn file_stats(folder: LogFolder) -> List<Stat?> fails io.Error {
+  [folder.stat("{log_name}.0"), folder.stat("{log_name}.1"), count_file.stat(folder)]
 }
 
 // Opens the log to add to it. That recovers it after a crash, or creates it if there's none.
@@ -94,9 +107,14 @@ pub fn HeldLog.open(take self) -> Recorder fails error.Error {
 
   Replayed { history, counted, confirmed } = take @replayed
 
-  // A log that was removed may have left its count, which a new log would fall short of.
-  if counted == 0 {
-    count_file.remove(@folder) catch e { fail e.error() }
+  seen_count = {
+    if file_stats(@folder) != @seen { fail error.other("another program has changed it") }
+
+    // A log that was removed may have left its count, which a new log would fall short of.
+    if counted == 0 { count_file.remove(@folder) }
+    count_file.stat(@folder)
+  } catch io.Error(e) {
+    fail e.error()
   }
 
   // These are the records that `hold` replayed, and replaying them again would slow a run down.
@@ -118,7 +136,15 @@ pub fn HeldLog.open(take self) -> Recorder fails error.Error {
   // An earlier run's count may not have been synced, unless it's the one for the job's end. That
   // came in a new file, whose name was synced as the log was opened.
   durable_count = if history.has_ended() { counted } else { 0 }
-  Recorder { folder: @folder, log, lock: @lock, history, counted: durable_count, confirmed }
+  Recorder {
+    folder: @folder,
+    log,
+    lock: @lock,
+    history,
+    counted: durable_count,
+    seen_count,
+    confirmed,
+  }
 }
 
 // Logs an event. If this returns, the record is confirmed, and will survive any crash.
@@ -174,12 +200,14 @@ pub fn Recorder.save_count(edit self) fails io.Error {
 
   count = @history.events.size
   if @counted == count { return }
+  count_file.check_unchanged(@folder, @seen_count)
   if @counted == 0 or @history.has_ended() {
     count_file.replace(@folder, count)
   } else {
     count_file.add(@folder, count)
   }
 
+  @seen_count = count_file.stat(@folder)
   @counted = count
 }
 

@@ -4,7 +4,7 @@
 // path is followed once, and each of the log's files is then found below the folder that it led to.
 import file_details
 import io
-import system { At, FileAccess, FolderAccess, FsError, OpenFile, OpenMode }
+import system { At, FileAccess, FolderAccess, FsError, OpenFile, OpenMode, Stat }
 import unix { FileInfo, Metadata }
 
 // As many as Linux follows.
@@ -35,14 +35,18 @@ internal fn LogFolder.open_file(self, name: Str) -> io.File fails io.Error {
 
 // A link that leads nowhere can't be opened, so it doesn't count.
 internal fn LogFolder.has(self, name: Str) -> Bool fails io.Error {
-  @stat(@follow(name)) is not none
+  @metadata(@follow(name)) is not none
+}
+
+internal fn LogFolder.stat(self, name: Str) -> Stat? fails io.Error {
+  @open_file(name).stat() catch io.Error { reason: :missing, .. } { none }
 }
 
 // Returns where a name leads within this folder, since an open folder follows no link by itself.
 internal fn LogFolder.follow(self, name: Str) -> Text fails io.Error {
   var found = copy name
   for _ in 0..=max_links {
-    if @stat(found)?.kind is not :link { return found }
+    if @metadata(found)?.kind is not :link { return found }
     found = @link_target(found) else fail @error(name, :denied)
   }
 
@@ -62,11 +66,11 @@ fn LogFolder.name_of(self, name: Str) -> Text {
   if name.is_empty() { @path.display() } else { "{@path.display()}/{name}" }
 }
 
-fn LogFolder.error(self, name: Str, reason: FsError) -> io.Error {
+internal fn LogFolder.error(self, name: Str, reason: FsError) -> io.Error {
   io.Error { path: @name_of(name), reason }
 }
 
-fn LogFolder.stat(self, name: Str) -> Metadata? fails io.Error {
+fn LogFolder.metadata(self, name: Str) -> Metadata? fails io.Error {
   match FileInfo.stat(@below(name), false) {
     :ok(metadata) => metadata
     :failed(:missing) => none
