@@ -891,6 +891,47 @@ test "a log whose count is lost or torn reads and carries on as it would have" w
   })
 }
 
+const no_count = "The log stops here and has no count, so its end may be missing.\n"
+
+test "a copy that broke off before the count doesn't pass for a crash" with scenarios {
+  with_tool(() => {
+    write_file("job", job_of(300))
+    whole = run_command("run job --log whole").stdout
+    write_file("log/flight.0", log_file("whole/flight.0")[..5000])
+    report = run_command("report --log log")
+    expect report.exit_code == 1 and report.stdout.ends_with(no_count)
+    expect whole.starts_with(report.stdout.trim_suffix(no_count))
+  })
+}
+
+test "a log of 101 records with an empty count is reported as that, and carried on" with scenarios {
+  blocks = """
+    Maximum feed 3000, knob from 0% to 150%
+    record  block   pass  programmed  lowest  highest  average  cutting ms   held ms
+        98  N330       1        3300    3000     3000     3000         100         0  at maximum
+       101  N340       1        3400    3000     3000        -           0         0  at maximum, unfinished
+    Blocks shown: 2 of 34. Cutting: 100 ms. Held: 0 ms.
+
+    """
+  var job = "machine max-feed 3000 knob-range 0 150\n"
+  for n in 1..=34 {
+    job.add("N{10 * n} F{100 * n}\nknob {40 + 3 * n}\ntime 100\n")
+  }
+
+  with_tool(() => {
+    write_file("job", job)
+    whole = run_command("run job --log whole").stdout
+    crashed = run_command("run job --log log --crash-at 101")
+    expect crashed.exit_code == 3 and crashed.stdout == first_rows(whole, 101)
+
+    write_file("log/flight.count", "")
+    expect run_command("report --log log")
+      == CommandResult { exit_code: 1, stdout: crashed.stdout + no_count }
+    check_blocks("--block 330-340", CommandResult { exit_code: 1, stdout: blocks + no_count })
+    expect run_command("run job --log log/.") == CommandResult { stdout: whole }
+  })
+}
+
 test "a log that was removed doesn't leave a false alarm for the next" with scenarios {
   with_tool(() => {
     _ = run_command("run job --log log")
