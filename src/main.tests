@@ -876,11 +876,7 @@ test "a log whose count is lost or torn reads and carries on as it would have" w
     _ = run_command(
       if has_ended { "run job --log log" } else { "run job --log log --crash-at 110" }
     )
-    match loss {
-      none => scenarios.remove_file("log/flight.count")
-      some(kind) => lose_end("log/flight.count", at, kind)
-    }
-
+    lose_count(loss, at)
     expect run_command("report --log log")
       == CommandResult { stdout: cut_report(whole, if has_ended { 120 } else { 110 }) }
     expect run_command("run job --log log") == CommandResult { stdout: whole }
@@ -929,6 +925,84 @@ test "a log of 101 records with an empty count is reported as that, and carried 
       == CommandResult { exit_code: 1, stdout: crashed.stdout + no_count }
     check_blocks("--block 330-340", CommandResult { exit_code: 1, stdout: blocks + no_count })
     expect run_command("run job --log log/.") == CommandResult { stdout: whole }
+  })
+}
+
+// Loses the whole count, or spoils each of its entries.
+fn lose_count(loss: Loss?, at: Int) {
+  match loss {
+    none => scenarios.remove_file("log/flight.count")
+    some(kind) => lose_end("log/flight.count", at, kind)
+  }
+}
+
+test "with no count, only a log of 100 records or fewer can pass for a crash" with scenarios {
+  surviving = each(1, 99, 100, 101, 102, 200, 201, 249, 250)
+  loss: Loss? = each(none, :cut, :zeroed, :overwritten('9'))
+  at = each(0, 11)
+  with_tool(() => {
+    write_file("job", job_of(250))
+    whole = run_command("run job --log log").stdout
+    if surviving < 250 { cut_log_to(surviving) }
+    lose_count(loss, at)
+
+    (exit_code, ending) = match surviving {
+      1..=100 => (0, stops_here)
+      101..=249 => (1, no_count)
+      else => (0, "")
+    }
+
+    expect run_command("report --log log")
+      == CommandResult { exit_code, stdout: first_rows(whole, surviving) + ending }
+    totals = "Blocks shown: 0 of 0. Cutting: 0 ms. Held: 0 ms.\n"
+    heading = timed_blocks.lines()[..2].join("\n")
+    check_blocks("", CommandResult { exit_code, stdout: "{heading}\n{totals}{ending}" })
+    expect run_command("run job --log log") == CommandResult { stdout: whole }
+  })
+}
+
+test "a run that saves its first count at any point in a report raises no false alarm"
+    with scenarios {
+  has_log = each(true, false)
+  operation = each(1..=50)
+  with_tool(() => {
+    whole = begin_counted_job()
+    if not has_log {
+      scenarios.remove_file("log/flight.0")
+      scenarios.remove_file("log/flight.1")
+    }
+
+    (report, run) = sim.pause_at_file_operation(
+      operation,
+      1m,
+      () => run_command("report --log log"),
+      _ => run_command("run job --log log --crash-at 150"),
+    )
+
+    if operation == 50 { expect run is none }  // So no operation was left out.
+    if has_log or report != failure("there's no log in log") { check_no_alarm(report, whole, "") }
+  })
+}
+
+test "a report or a power cut at any point as the first count is saved raises no false alarm"
+    with scenarios {
+  loses_power = each(false, true)
+  operation = each(1..=200)
+  with_tool(() => {
+    whole = begin_counted_job()
+    (run, report) = sim.pause_at_file_operation(
+      operation,
+      1m,
+      () => run_command("run job --log log --crash-at 102"),
+      _ => {
+        if loses_power { scenarios.power_loss() }
+        run_command("report --log log")
+      },
+    )
+
+    if operation == 200 { expect report is none }  // So no operation was left out.
+    check_no_alarm(report else run_command("report --log log"), whole, first_rows(whole, 99))
+    check_no_alarm(run_command("report --log log"), whole, run.stdout)
   })
 }
 
@@ -1577,8 +1651,6 @@ fn check_upheaval(upheaval: Upheaval, operation: Int, job: Str, earlier: crash.C
 
 test "whenever its folder is moved, removed or replaced, a run changes no log but its own"
     with scenarios {
-  set_time_limit(120s)
-
   // The run makes the log, recovers it, adds to it, counts its end, or counts it before adding.
   start: (Int, crash.Crash?) = each(
     (3, none),
