@@ -17,8 +17,10 @@
 6. The override is always within the knob's range.
 7. A run that's refused for what the log holds changes nothing.
 8. A log that a crash left is never said to have lost its end, and can always be carried on.
-9. A finished job's log never gives fewer than all of its rows with exit code 0, because its end was
-   cut off or overwritten.
+9. Once a run has exited with 0, its log never gives fewer than all of its rows with exit code 0
+   because its end was cut off or overwritten, unless it has also lost its count and kept 100 records
+   or fewer. Until a run has exited with 0, even after the job's end is logged, a loss of up to 100
+   confirmed records may pass for a crash.
 10. Each millisecond logged in a block counts exactly once, in the block that was executing, as
     either cutting or held.
 11. A block's average is never below its lowest feed or above its highest.
@@ -28,6 +30,7 @@
 14. A turn made during a locked block is never forgotten, even when the job is carried on after a
     crash. The next block that isn't locked goes by the knob, and so does the job's end.
 15. A run never changes any log but the one that it read.
+16. No crash, power cut, full disk or read during a run makes a new log seem to have lost its count.
 
 ## Other rules
 - A block has a row for its start, and another for each turn, hold, resume and `time` line within

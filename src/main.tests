@@ -503,7 +503,7 @@ test "a recovery at any point in a report doesn't spoil it" with scenarios {
 
   // A recovery empties the old file before it marks it as the spare, and may be stopped in between.
   is_old_file_empty = each(false, true)
-  operation = each(1..=40)
+  operation = each(1..=50)
   with_tool(() => {
     tear_fifth_record(has_spare)
     (report, was_paused) = sim.pause_at_file_operation(
@@ -517,7 +517,7 @@ test "a recovery at any point in a report doesn't spoil it" with scenarios {
       },
     )
 
-    if operation == 40 { expect was_paused is none }  // So no operation was left out.
+    if operation == 50 { expect was_paused is none }  // So no operation was left out.
     expect report == CommandResult { stdout: cut_report(bracket_report, 4) }
   })
 }
@@ -819,16 +819,23 @@ test "a loss of any size is noticed after a job's end, and of over 100 records b
     size = written_size(path)
     lose_end(path, size - Int(lost_bytes) % (size - kept + 1), loss)
     bare = bare_report()
-    surviving = row_count(bare.stdout)
+    as_crash = CommandResult { stdout: bare.stdout.replace(no_count, stops_here) }
+    surviving = row_count(as_crash.stdout)
     missing = row_count(printed) - surviving
     unnoticed = if last_crash is none { 0 } else { 100 }
 
-    expect bare.exit_code == 0
+    expect bare
+      == if 100 < surviving < record_count {
+        CommandResult { exit_code: 1, stdout: first_rows(as_crash.stdout, surviving) + no_count }
+      } else {
+        as_crash
+      }
+
     report = run_command("report --log log")
-    if missing > unnoticed or (missing > 0 and report != bare) {
+    if missing > unnoticed or (missing > 0 and report != as_crash) {
       check_lost_end(first_rows(printed, surviving))
     } else {
-      expect report == bare
+      expect report == as_crash
     }
   })
 }
@@ -866,7 +873,7 @@ test "the loss of one record is noticed once a run has exited with 0" with scena
   })
 }
 
-test "a log whose count is lost or torn reads and carries on as it would have" with scenarios {
+test "a log whose count is lost or torn gives every row, and carries on" with scenarios {
   loss: Loss? = each(none, :cut, :zeroed, :overwritten('9'))
   at = each(0, 7)
   has_ended = each(false, true)
@@ -878,7 +885,12 @@ test "a log whose count is lost or torn reads and carries on as it would have" w
     )
     lose_count(loss, at)
     expect run_command("report --log log")
-      == CommandResult { stdout: cut_report(whole, if has_ended { 120 } else { 110 }) }
+      == if has_ended {
+        CommandResult { stdout: whole }
+      } else {
+        CommandResult { exit_code: 1, stdout: first_rows(whole, 110) + no_count }
+      }
+
     expect run_command("run job --log log") == CommandResult { stdout: whole }
 
     // That run has counted the records again.

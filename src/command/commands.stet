@@ -4,7 +4,7 @@ pub module
 import error
 import io
 import feed/timeline { Event, Refusal, Timeline }
-import recorder/flight_log { HeldLog, Recorder }
+import recorder/flight_log { HeldLog, Recorder, Replayed }
 import ./block_report
 import ./crash { Crash }
 import ./job_file
@@ -135,9 +135,8 @@ pub fn print_report(log_folder: Path) -> u8 fails error.Error | io.Error {
   claim if succeeds {
     any flight_log.replay(folder) returned log {
       folder == log_folder
-        and io.printed()
-          == all_rows(log.history) + report.ending(log.history, log.has_lost_end()).bytes
-        and result == if log.history.events.size < log.counted { 1 } else { 0 }
+        and io.printed() == all_rows(log.history) + report.ending(log.history, log.loss()).bytes
+        and result == if may_lack_records(log) { 1 } else { 0 }
     }
   }
 
@@ -147,8 +146,8 @@ pub fn print_report(log_folder: Path) -> u8 fails error.Error | io.Error {
 
   log = flight_log.replay(log_folder) catch error.Error(e) { fail log_error(log_folder, e) }
   print_rows(log.history)
-  io.with_stdout(add => add(report.ending(log.history, log.has_lost_end())))
-  if log.has_lost_end() { 1 } else { 0 }
+  io.with_stdout(add => add(report.ending(log.history, log.loss())))
+  if log.loss() is none { 0 } else { 1 }
 }
 
 fn print_rows(history: Timeline) fails io.Error {
@@ -161,6 +160,13 @@ spec fn all_rows(history: Timeline) -> [u8] {
   range_list(0, history.events.size).flat_map(index => report.row(history, index).bytes)
 }
 
+// A log falls short of its count, or has over 100 records, no job's end and no count.
+spec fn may_lack_records(log: Replayed) -> Bool {
+  events = log.history.events
+  events.size < log.counted
+    or (events.size > 100 and events.last() is not some(:end_job) and not log.has_count)
+}
+
 // Prints a line for each selected block from the log alone, and returns the exit code.
 pub fn print_blocks(log_folder: Path, selected: Selection) -> u8 fails error.Error | io.Error {
   claim never uses files except [files.read]
@@ -171,8 +177,8 @@ pub fn print_blocks(log_folder: Path, selected: Selection) -> u8 fails error.Err
       folder == log_folder
         and io.printed()
           == block_report.text(log.history, selected).bytes
-            + report.ending(log.history, log.has_lost_end()).bytes
-        and result == if log.history.events.size < log.counted { 1 } else { 0 }
+            + report.ending(log.history, log.loss()).bytes
+        and result == if may_lack_records(log) { 1 } else { 0 }
     }
   }
 
@@ -183,10 +189,10 @@ pub fn print_blocks(log_folder: Path, selected: Selection) -> u8 fails error.Err
   log = flight_log.replay(log_folder) catch error.Error(e) { fail log_error(log_folder, e) }
   io.with_stdout(add => {
     add(block_report.text(log.history, selected))
-    add(report.ending(log.history, log.has_lost_end()))
+    add(report.ending(log.history, log.loss()))
   })
 
-  if log.has_lost_end() { 1 } else { 0 }
+  if log.loss() is none { 0 } else { 1 }
 }
 
 fn read_job(path: Path) -> List<Event> fails error.Error | io.Error {

@@ -4,6 +4,7 @@
 // by a crash is the beginning of the whole one, byte for byte.
 import feed/machine { Machine }
 import feed/timeline { Event, State, Timeline }
+import recorder/flight_log { Loss }
 
 // Returns the row for the event at this index, below the heading if it's the first.
 internal fn row(history: Timeline, index: Int) -> Text {
@@ -30,16 +31,17 @@ pub proof fn cut_short_rows_match(whole: Timeline, cut: Timeline, index: Int) {
 }
 
 // Returns what goes below the last row, which is nothing if the log has the whole job.
-internal fn ending(history: Timeline, has_lost_end: Bool) -> Str {
+internal fn ending(history: Timeline, loss: Loss?) -> Str {
   // A report that's cut short never passes for a whole one.
-  claim result.is_empty() == (history.events.last() is some(:end_job) and not has_lost_end)
+  claim result.is_empty() == (history.events.last() is some(:end_job) and loss is none)
 
-  if has_lost_end {
-    return "The log has lost its end: confirmed records are missing.\n"
+  match loss {
+    some(:lost_end) => "The log has lost its end: confirmed records are missing.\n"
+    some(:lost_count) => "The log stops here and has no count, so its end may be missing.\n"
+    none if history.events.is_empty() => "The log has no records.\n"
+    none if history.has_ended() => ""
+    none => "The log stops here, before the end of the job.\n"
   }
-
-  if history.events.is_empty() { return "The log has no records.\n" }
-  if history.has_ended() { "" } else { "The log stops here, before the end of the job.\n" }
 }
 
 internal fn machine_line(machine: Machine) -> Text {

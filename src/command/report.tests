@@ -34,8 +34,8 @@ test "a number that's too wide for its column is shown whole" {
 }
 
 test "the ending says whether the log reaches the end of the job" {
-  expect ending(Timeline(), has_lost_end: false) == "The log has no records.\n"
-  expect ending(started_with([:hold]), has_lost_end: false)
+  expect ending(Timeline(), loss: none) == "The log has no records.\n"
+  expect ending(started_with([:hold]), loss: none)
     == "The log stops here, before the end of the job.\n"
-  expect ending(started_with([:end_job]), has_lost_end: false) == ""
+  expect ending(started_with([:end_job]), loss: none) == ""
 }

@@ -23,14 +23,19 @@ fn decode(entry: [u8]) -> Size? {
   if entry == encode(records) { records } else { none }
 }
 
-// With no whole entry, no record is known to have been confirmed.
-fn count_in(contents: [u8]) -> Size {
-  contents.chunks(entry_size).filter_map(entry => decode(entry)).max() else 0
+// Returns none if no entry is whole.
+fn count_in(contents: [u8]) -> Size? {
+  contents.chunks(entry_size).filter_map(entry => decode(entry)).max()
 }
 
-internal fn read(folder: LogFolder) -> Size fails io.Error {
+// With no count, no record is known to have been confirmed.
+internal fn read(folder: LogFolder) -> Size fails io.Error { saved_count(folder) else 0 }
+
+internal fn has_count(folder: LogFolder) -> Bool fails io.Error { saved_count(folder) is not none }
+
+fn saved_count(folder: LogFolder) -> Size? fails io.Error {
   count_in(folder.open_file(file_name).read_all() catch io.Error { reason: :missing, .. } {
-    return 0
+    return none
   })
 }
 

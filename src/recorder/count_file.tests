@@ -12,5 +12,5 @@ test "the count is the latest entry that isn't torn" (earlier: Size, more: u8, a
 }
 
 test "a file that's overwritten with any one byte counts nothing" {
-  expect count_in(List.filled(2 * entry_size, u8(each(0..=255)))) == 0
+  expect count_in(List.filled(2 * entry_size, u8(each(0..=255)))) is none
 }

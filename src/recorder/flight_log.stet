@@ -26,11 +26,21 @@ type Confirmed = ProofOnly<List<List<u8>>>
 pub type Replayed {
   pub readonly history: Timeline,
   pub readonly counted: Size,
+  pub readonly has_count: Bool,
   confirmed: Confirmed,
 }
   claim records.is_log_of(@confirmed, @history.events)
 
+// Why a log isn't as a run or a crash would have left it.
+pub type Loss = lost_end | lost_count
+
 pub fn Replayed.has_lost_end(self) -> Bool { @history.events.size < @counted }
+
+pub fn Replayed.loss(self) -> Loss? {
+  if @has_lost_end() { return :lost_end }
+  is_count_needed = @history.events.size > max_uncounted and not @history.has_ended()
+  if is_count_needed and not @has_count { :lost_count } else { none }
+}
 
 // A log that has been read but not changed, and that no other recorder can change meanwhile.
 pub unique type HeldLog {
@@ -80,7 +90,7 @@ pub fn hold(path: Path) -> HeldLog fails error.Error {
     lock = folder.editable().lock(wait: 0s)
     seen = file_stats(folder)
     replayed = read(folder) catch error.Error { cause: :missing, .. } {
-      Replayed { history: Timeline(), counted: 0, confirmed: proof_only([]) }
+      Replayed { history: Timeline(), counted: 0, has_count: false, confirmed: proof_only([]) }
     }
 
     HeldLog { folder, lock, seen, replayed }
@@ -105,7 +115,7 @@ pub fn HeldLog.open(take self) -> Recorder fails error.Error {
   // The replayed records count as confirmed only if the log says that a restart would replay them.
   claim if succeeds { last wal.BlockingLog.is_ok returned true }
 
-  Replayed { history, counted, confirmed } = take @replayed
+  Replayed { history, counted, confirmed, .. } = take @replayed
 
   seen_count = {
     if file_stats(@folder) != @seen { fail error.other("another program has changed it") }
@@ -249,6 +259,13 @@ fn read_once(folder: LogFolder) -> Replayed fails error.Error | io.Error {
   // records that were read.
   claim before count_file.read(_) { wal.read never called }
 
+  // That run may also save its first count, so there's none only if there's none after the records.
+  claim before count_file.has_count(_) { wal.read returned _ }
+  claim if succeeds {
+    result.has_count == (result.counted > 0 or count_file.has_count returned true)
+      and (result.has_count or count_file.has_count returned false)
+  }
+
   counted = if lost_file.has_neither_file(folder, log_name) { 0 } else { count_file.read(folder) }
   lost = lost_file.find(folder, log_name)
   var history = Timeline()
@@ -265,5 +282,5 @@ fn read_once(folder: LogFolder) -> Replayed fails error.Error | io.Error {
   }
 
   lost_file.check_still_lost(folder, lost)
-  Replayed { history, counted, confirmed }
+  Replayed { history, counted, has_count: counted > 0 or count_file.has_count(folder), confirmed }
 }
