@@ -1530,6 +1530,29 @@ test "any other third word refuses the job before anything is logged" with scena
 
 const lock_out_of_range = "a locked block runs at 100%, which is outside the knob's range"
 
+test "a job that's cut within its last line is refused before anything is logged" with scenarios {
+  start = "machine max-feed 3000 knob-range 0 150\nknob 80\n"
+  expected = """
+    Maximum feed 3000, knob from 0% to 150%
+    record  block   event        programmed  override  effective
+         1  -       job start             -      100%          0
+         2  -       knob turn             -       80%          0
+         3  N20     block start         400      100%        400  locked, knob at 80%
+         4  -       job end               -       80%          0
+
+    """
+  with_tool(() => {
+    write_file("job", start + "N20 F400")
+    expect run_command("run job --log log")
+      == failure("\"job\", line 3: this line needs a line end, as the file may be cut short")
+    expect log_folder().is_empty()
+
+    write_file("job", start + "N20 F400 locked # ta")
+    run = run_command("run job --log log/.")
+    expect run.exit_code == 0 and run.stdout == expected
+  })
+}
+
 test "a lock refuses the job if the knob's range leaves out 100%" with scenarios {
   range = each("0 99", "101 150")
   with_tool(() => {
