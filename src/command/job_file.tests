@@ -79,6 +79,26 @@ test "however a job is laid out, every line is read, and a mistake has its own l
   expect mistake_in(concat([text, "stop"])) == (line_count + 1, :unknown_line)
 }
 
+test "wherever a job is cut, it's refused, or has only events that the whole job begins with" (
+  first: Layout,
+  rest: List<(Line, Layout)>,
+) {
+  var text = first.line(machine_line.trim_end())
+  for (line, layout) in rest.first_items(8) { text.extend(layout.line(line.words)) }
+  whole = parse(text)
+  for size in 0..=text.size {
+    cut = text[..size]
+    events: List<Event>? = parse(cut) catch _ { none }
+    if events is some(shorter) { expect whole.starts_with(shorter[..shorter.size - 1]) }
+
+    // A cut between lines, or within a comment, gives a shorter job.
+    last_line = cut[(cut.find_last_where(byte => byte is '\r' | '\n') else -1) + 1..]
+    if cut.contains("150") and (last_line.trim().is_empty() or last_line.has('#')) {
+      expect events is not none
+    }
+  }
+}
+
 test "a job needs one machine, before anything else" {
   expect mistake_in("") == (1, :no_machine)
   expect mistake_in("# bracket\nN10 F100\n") == (2, :no_machine)
