@@ -31,6 +31,7 @@
     crash. The next block that isn't locked goes by the knob, and so does the job's end.
 15. A run never changes any log but the one that it read.
 16. No crash, power cut, full disk or read during a run makes a new log seem to have lost its count.
+17. A job line that was cut short before its comment or its end is never logged.
 
 ## Other rules
 - A block has a row for its start, and another for each turn, hold, resume and `time` line within
@@ -39,7 +40,8 @@
 - A job that turns the knob past its range is refused before anything is logged.
 - A turn before the first block belongs to no block. It sets the knob that the first starts with.
 - After a crash, a job may be changed beyond its last logged record. The report doesn't show that.
-- A job file needs no last line, so one that was cut short can run as a shorter job.
+- A last line with no line end is refused as that, even if its words are wrong too. A mistake in an
+  earlier line is named first.
 - A line of a job file ends with LF, CR LF or CR, and a comment ends with its line.
 - A job starts with the knob at 100%, or at the nearer end if its range leaves that out.
 - The feed is zero before the first block, and after the job's end.

@@ -10,6 +10,7 @@ internal table Problem | message: LogLine {
   bad_time             | "expected time MILLISECONDS, from 1 to 86400000"
   bad_number           | "expected a whole number, of digits only, that's below 2^63"
   backward_range       | "the knob's range has to go from low to high"
+  no_line_end          | "this line needs a line end, as the file may be cut short"
   no_machine           | "a job has to begin with machine max-feed FEED knob-range LOW HIGH"
   second_machine       | "a job has only one machine"
   knob_out_of_range    | "that's outside the knob's range"
@@ -24,11 +25,19 @@ internal fn parse(text: [u8]) -> List<Event> fails Mistake {
     timeline.is_possible(result) and result.last() is some(:end_job)
   }
 
+  plain = with_plain_line_ends(text.strip_prefix("\u{feff}") else text)
+  ended_lines = plain.count(byte => byte == '\n')
   var job = Timeline(), line_number = 0
-  for line in with_plain_line_ends(text.strip_prefix("\u{feff}") else text).split('\n') {
+  for line in plain.split('\n') {
     line_number += 1
-    words = line.cut('#').0.words().list()
+    (content, comment) = line.cut('#')
+    words = content.words().list()
     if words.is_empty() { continue }
+
+    // Only a comment or a line end shows that all of a line's words are there.
+    if comment is none and line_number > ended_lines {
+      fail Mistake { line_number, problem: :no_line_end }
+    }
 
     event = parse_event(words) catch problem { fail Mistake { line_number, problem } }
     job.add(event) catch refusal { fail Mistake { line_number, problem: problem_of(refusal) } }

@@ -7,13 +7,13 @@ fn mistake_in(text: [u8]) -> (Int, Problem)? {
 }
 
 fn second_line_problem(line: Str) -> Problem? {
-  (line_number, problem) = try mistake_in(machine_line + line)
+  (line_number, problem) = try mistake_in("{machine_line}{line}\n")
   expect line_number == 2
   problem
 }
 
 test "each line is an event, and the job ends with the file" {
-  expect parse(machine_line + "N10 F1200\nknob 80\nhold\nresume") == [
+  expect parse(machine_line + "N10 F1200\nknob 80\nhold\nresume\n") == [
     start,
     :start_block(Block { number: 10, programmed_feed: 1200 }),
     :turn_knob(80),
@@ -76,7 +76,9 @@ test "however a job is laid out, every line is read, and a mistake has its own l
   }
 
   expect parse(text) == [start] + rest.filter_map(((line, _)) => line.event) + [:end_job]
-  expect mistake_in(concat([text, "stop"])) == (line_count + 1, :unknown_line)
+  expect mistake_in(concat([text, "stop\n"])) == (line_count + 1, :unknown_line)
+  expect mistake_in(concat([text, each("hold", "N20 F400 ", "stop")]))
+    == (line_count + 1, :no_line_end)
 }
 
 test "wherever a job is cut, it's refused, or has only events that the whole job begins with" (
@@ -136,7 +138,7 @@ test "a number is whole, unsigned and below 2^63" {
 }
 
 test "a time is from one millisecond to a day" {
-  expect parse(machine_line + "time 1\ntime 86400000")
+  expect parse(machine_line + "time 1\ntime 86400000\n")
     == [start, :pass_time(1), :pass_time(86_400_000), :end_job]
 
   wrong = each("0", "86400001", "9223372036854775808", "-5", "+5", "1.5", "5ms", "5 5", "")
