@@ -1377,6 +1377,27 @@ test "any other form of --block, or a backward range, exits with 2" with scenari
   })
 }
 
+test "an option that takes a value can't be given twice, but a flag can" with scenarios {
+  (command, option) = each(
+    ("blocks --log log --block 10 --block 20", "--block"),
+    ("blocks --block=10 --log log --block 10", "--block"),
+    ("blocks --log other --log log", "--log"),
+    ("report --log other --log=log", "--log"),
+    ("run job --log other --log log", "--log"),
+    ("run job --log other --crash-at 2 --crash-at 3", "--crash-at"),
+    ("run job --log other --crash-at 2 --crash-point torn --crash-point after", "--crash-point"),
+  )
+  with_tool(() => {
+    log_timed_job()
+    files = scenarios.main_host().edit_disk(disk => disk.files)
+    refused = run_command(command)
+    expect refused.exit_code == 2 and refused.stdout == ""
+    expect refused.stderr.contains("{option} was given twice")
+    expect scenarios.main_host().edit_disk(disk => disk.files) == files
+    check_blocks("--changed --changed", run_command("blocks --log log --changed"))
+  })
+}
+
 test "the log's last block is the unfinished one, whatever is picked" with scenarios {
   with_tool(() => {
     write_file("job", timed_job)
