@@ -71,7 +71,7 @@ fn perform(command: Command) -> u8 {
 }
 
 fn main() -> u8 {
-  command = cli.read<Command>("knobrec") catch e { return cli.report(e) }
+  command = cli.read<Command>("knobrec", reject_repeats: true) catch e { return cli.report(e) }
   perform(command) catch e {
     match e {
       cli.Error(mistake) => cli.report(mistake)
