@@ -1,10 +1,7 @@
 # Notes
 
 ## Open questions about the spec
-- **What does a locked block do on a machine whose knob's range leaves out 100%?** The job is refused,
-  naming the line, before anything is logged. An override of 100% would break rule 6, and any other
-  would report a feed that the tap didn't cut at. To allow it, rule 6 would have to be about the
-  knob's position, and not the override.
+None.
 
 ## Rules that must always hold
 1. The feed shown for a block is its programmed feed times the override percentage, rounded down,
@@ -32,6 +29,8 @@
 15. A run never changes any log but the one that it read.
 16. No crash, power cut, full disk or read during a run makes a new log seem to have lost its count.
 17. A job line that was cut short before its comment or its end is never logged.
+18. A job with a locked block is refused where the knob's range leaves out 100%, naming the line,
+    before anything is logged.
 
 ## Other rules
 - A block has a row for its start, and another for each turn, hold, resume and `time` line within
