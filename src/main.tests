@@ -1693,9 +1693,9 @@ fn check_upheaval(upheaval: Upheaval, operation: Int, job: Str, earlier: crash.C
   expect run.exit_code is 0 | 1 and whole.starts_with(run.stdout)
   if run.exit_code == 0 { expect run.stdout == whole }
 
-  // A run that finds no folder begins a new log, but only if it hadn't yet read its own.
+  // A run that finds no folder begins a new log, but only if it had done nothing else yet.
   is_begun_anew = upheaval is :moved | :removed and not files_in("shop/log").is_empty()
-  if is_begun_anew { expect run.exit_code == 0 }
+  if is_begun_anew { expect operation == 1 and run.exit_code == 0 }
 
   folder = (if is_begun_anew { "shop/log" } else { own_folder }) else return true
   if not run.stdout.is_empty() {
