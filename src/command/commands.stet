@@ -3,6 +3,7 @@ pub module
 
 import error
 import io
+import system { Stat }
 import feed/timeline { Event, Refusal, Timeline }
 import recorder/flight_log { HeldLog, Recorder, Replayed }
 import ./block_report
@@ -27,18 +28,20 @@ pub fn run(job_path: Path, log_folder: Path, planned: Crash?) fails error.Error 
 
   // The log is opened, which may change it, only once nothing in it stands in the way of this run.
   claim before HeldLog.open(held) {
-    (any flight_log.hold(folder) returned log { folder == log_folder and identical(log, held) })
+    (any flight_log.hold(folder, _) returned log { folder == log_folder and identical(log, held) })
       and (any read_job(_) returned job { job.starts_with(held.replayed.history.events) })
       and held.replayed.history.events.size >= held.replayed.counted
       and if planned is some(chosen) { chosen.record > held.replayed.history.events.size }
   }
 
+  // A long job takes a while to read. If the folder can't be looked at, `hold` says why.
+  first_seen: Stat? = io.stat(log_folder) catch _ { none }
   job = read_job(job_path)
   if planned is some(chosen) and chosen.record > job.size {
     fail error.other("can't crash at record {chosen.record}, since the job has only {job.size}")
   }
 
-  held = flight_log.hold(log_folder) catch e { fail log_error(log_folder, e) }
+  held = flight_log.hold(log_folder, first_seen) catch e { fail log_error(log_folder, e) }
   if held.replayed.has_lost_end() { fail error.other("the log in {log_folder} has lost its end") }
 
   logged = held.replayed.history.events.size

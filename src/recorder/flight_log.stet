@@ -65,8 +65,9 @@ pub unique type Recorder {
   claim @counted <= @history.events.size
 
 // Keeps other recorders out of the folder, and reads its log, if it has one. Opening a log rewrites
-// its files, so a run decides from this whether to go ahead.
-pub fn hold(path: Path) -> HeldLog fails error.Error {
+// its files, so a run decides from this whether to go ahead. If the run has seen a folder there
+// already, it has to be that one.
+pub fn hold(path: Path, first_seen: Stat? = none) -> HeldLog fails error.Error {
   claim never uses files except [
     files.read,
     io.make_private_folders,
@@ -83,8 +84,11 @@ pub fn hold(path: Path) -> HeldLog fails error.Error {
   }
 
   {
-    if io.stat(path) is none { io.make_private_folders(path) }
+    if first_seen is none and io.stat(path) is none { io.make_private_folders(path) }
     folder = LogFolder.open_to_edit(path)
+    if first_seen is some(stat) and not folder.open_file("").stat().is_same_file(stat) {
+      fail error.other("another folder has taken its name")
+    }
 
     // The lock is on the folder, since a lock file would be one more file in it.
     lock = folder.editable().lock(wait: 0s)
