@@ -200,6 +200,15 @@ test "a file may be a link to another in the log's folder, but not to one outsid
   expect io.stat_no_follow("log/{name}")?.kind is :link
 }
 
+test "removing a link through a log's folder leaves the file that it leads to" {
+  recorder_after(3).end()
+  file_details.make_symlink("flight.0", "log/link")
+  folder = LogFolder.open_to_edit("log")
+  removed = with Fs = folder { Fs.remove(:path("log/link")) }
+  expect removed is :done
+  expect io.list_names("log") == ["flight.0", "flight.1"]
+}
+
 test "a log with a lost file is read without opening anything outside its folder" {
   _ = log_whole_job(is_recovered: false)
   io.remove("log/flight.1")

@@ -54,10 +54,11 @@ internal fn LogFolder.follow(self, name: Str) -> Text fails io.Error {
 }
 
 // Turns this folder's path, or one that begins with it, into a place below the open folder.
-internal fn LogFolder.locate(self, at: At) -> At fails io.Error {
+internal fn LogFolder.locate(self, at: At, follows_link: Bool = true) -> At fails io.Error {
   :path(path) = at else return at
   rest = path.encoded().strip_prefix(@path.encoded()) else fail io.error(path, :denied)
-  @below(@follow(plain_names(rest) else fail io.error(path, :denied)))
+  name = plain_names(rest) else fail io.error(path, :denied)
+  @below(if follows_link { @follow(name) } else { name })
 }
 
 fn LogFolder.below(self, name: Str) -> At { @handle.below(system.raw_name_bytes(name)) }
@@ -122,7 +123,7 @@ pub LogFolder is Fs {
   }
 
   fn remove(self, at: At) -> Fs.remove {
-    below = @locate(at) catch e { return :failed(e.reason) }
+    below = @locate(at, follows_link: false) catch e { return :failed(e.reason) }
     Fs.remove(below)
   }
 
