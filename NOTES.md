@@ -1,7 +1,9 @@
 # Notes
 
 ## Open questions about the spec
-None.
+- **Does rule 15 cover a folder that stays while its files are replaced, as by `cp B/* L`?** A run
+  checks for that before it opens the log or saves its count, and stops. But a copy that lands between
+  a check and the change can still be altered, since `cp` takes no lock. README.md gives that limit.
 
 ## Rules that must always hold
 1. The feed shown for a block is its programmed feed times the override percentage, rounded down,
@@ -58,6 +60,8 @@ None.
 - A torn last record is dropped, and the next run keeps its bytes in flight.torn.
 - A run that can't save the count, as on a full disk, stops with exit code 1, even if the whole job
   is logged. Running it again once there's room saves the count.
+- A run whose folder is moved stops with exit code 1 if it has records left to log. Running the job
+  again with the folder's new name carries it on.
 - A run stops with exit code 1 if another program changes or removes its count.
 - A log that's cut within its heading, or within the copy that a recovery made, is damaged, and gives
   no rows. A log that was recovered after record 5,000 has that many in its copy.
