@@ -42,6 +42,25 @@ fn failure(message: Str) -> CommandResult {
   CommandResult { exit_code: 1, stderr: "knobrec: {message}\n" }
 }
 
+fn all_files() -> Map<Text, List<u8>> { scenarios.main_host().edit_disk(disk => disk.files) }
+
+// The files in a folder, by name.
+fn files_in(folder: Str) -> Map<Text, List<u8>> {
+  var files = Map<Text, List<u8>>()
+  for path, contents in all_files() {
+    if path.strip_prefix("{folder}/") is some(name) { files[name] = contents }
+  }
+
+  files
+}
+
+fn log_file(path: Str) -> List<u8> { read_file_bytes(path) else panic("a run makes this file") }
+
+// Removes the log's two files, and leaves its count.
+fn remove_log_files() {
+  for path in ["log/flight.0", "log/flight.1"] { scenarios.remove_file(path) }
+}
+
 test "a run prints the report, and the log alone rebuilds it" with scenarios {
   with_tool(() => {
     expect run_command("run job --log log")
@@ -280,7 +299,7 @@ fn check_job(job: model.Job, mishaps: [Mishap], picking: model.Picking = model.P
   write_file("job", job.file())
   if job.refused_line() is some(line) {
     expect run_command("run job --log log") == failure("\"job\", line {line}: {lock_out_of_range}")
-    expect log_folder().is_empty()
+    expect files_in("log").is_empty()
     return check_job(job.unlocked(), mishaps, picking)
   }
 
@@ -396,7 +415,7 @@ test "a report can be read while the job is running" with scenarios {
 test "damage inside the log is reported, and not replayed as other feeds" with scenarios {
   with_tool(() => {
     _ = run_command("run job --log log")
-    var saved = read_file_bytes("log/flight.0") else panic("a run makes this file")
+    var saved = log_file("log/flight.0")
     saved[100] ^= 1
     write_file("log/flight.0", saved)
 
@@ -437,7 +456,7 @@ test "a log that has lost the file with its records is damaged, and isn't begun 
   is_recovered = each(false, true)
   with_tool(() => {
     (current, _) = log_six_records(is_recovered)
-    saved = read_file_bytes(current) else panic("a run makes this file")
+    saved = log_file(current)
     scenarios.remove_file(current)
     for command in ["report --log log", "run job --log log", "run job --log log"] {
       expect run_command(command) == failure("the log in log is damaged")
@@ -448,8 +467,6 @@ test "a log that has lost the file with its records is damaged, and isn't begun 
       == CommandResult { stdout: cut_report(bracket_report, 6) }
   })
 }
-
-fn log_file(path: Str) -> List<u8> { read_file_bytes(path) else panic("a run makes this file") }
 
 // Each offset is in the file's heading or in a record that others follow.
 type Offset = Int where 0 <= it < 190
@@ -467,12 +484,12 @@ fn inflict(damage: Damage, path: Str) {
   write_file(path, contents)
 }
 
-test "both commands say the same few words of any damage" (damage: Damage, is_recovered: Bool)
+test "each command says the same few words of any damage" (damage: Damage, is_recovered: Bool)
     with scenarios {
   with_tool(() => {
     (current, _) = log_six_records(is_recovered)
     inflict(damage, current)
-    for command in ["report --log log", "run job --log log"] {
+    for command in ["report --log log", "blocks --log log", "run job --log log"] {
       expect run_command(command) == failure("the log in log is damaged")
     }
   })
@@ -480,9 +497,8 @@ test "both commands say the same few words of any damage" (damage: Damage, is_re
 
 test "a folder with neither file has no log" with scenarios {
   with_tool(() => {
-    (current, spare) = log_six_records(is_recovered: true)
-    scenarios.remove_file(current)
-    scenarios.remove_file(spare)
+    _ = log_six_records(is_recovered: true)
+    remove_log_files()
     expect run_command("report --log log") == failure("there's no log in log")
   })
 }
@@ -607,18 +623,12 @@ test "with no room for a record, a run prints only the rows before it" with scen
   })
 }
 
-fn log_folder() -> Map<Text, List<u8>> {
-  var files = scenarios.main_host().edit_disk(disk => disk.files)
-  files.retain((path, _) => path.starts_with("log/"))
-  files
-}
-
 // Checks that a run is refused with this message, and that it changes and adds no file.
 fn check_refused(command: Str, message: Str) {
-  before = log_folder()
+  before = files_in("log")
   expect not before.is_empty()
   expect run_command(command) == failure(message)
-  expect log_folder() == before
+  expect files_in("log") == before
 }
 
 const different_job = "the log in log holds a different job"
@@ -710,32 +720,34 @@ test "a run that's refused changes nothing, whenever another run tears the log" 
       () => run_command("run other --log log --crash-at 3 --crash-point before"),
       _ => {
         _ = run_command("run job --log log --crash-at 5 --crash-point torn")
-        log_folder()
+        files_in("log")
       },
     )
 
     if operation == 180 { expect left_by_rival is none }  // So no operation was left out.
     if other.exit_code != 3 {
       expect other == failure(different_job)
-      expect log_folder() == left_by_rival
+      expect files_in("log") == left_by_rival
     }
   })
 }
 
 const lost_end = "The log has lost its end: confirmed records are missing.\n"
 
-// Checks that both commands say that the log has lost its end, after these rows of a report.
+// Checks that `report` gives these rows and says that the log has lost its end, and `run` is
+// refused.
 fn check_lost_end(rows: Str) {
   expect run_command("report --log log") == CommandResult { exit_code: 1, stdout: rows + lost_end }
   check_refused("run job --log log", "the log in log has lost its end")
 }
 
-type Loss = cut | zeroed | overwritten(u8)
+// How the end of a file is lost.
+type Erasure = cut | zeroed | overwritten(u8)
 
 // Loses all of a file from this offset on.
-fn lose_end(path: Str, at: Int, loss: Loss) {
+fn lose_end(path: Str, at: Int, erasure: Erasure) {
   contents = log_file(path)
-  tail: List<u8> = match loss {
+  tail: List<u8> = match erasure {
     :cut => []
     :zeroed => List.filled(contents.size - at, u8(0))
     :overwritten(byte) => List.filled(contents.size - at, byte)
@@ -745,11 +757,11 @@ fn lose_end(path: Str, at: Int, loss: Loss) {
 }
 
 test "a finished job's log that has lost its end doesn't pass for a crash" with scenarios {
-  loss: Loss = each(:cut, :zeroed)
+  erasure: Erasure = each(:cut, :zeroed)
   (at, surviving) = each((15, 0), (150, 3))
   with_tool(() => {
     _ = run_command("run job --log log")
-    lose_end("log/flight.0", at, loss)
+    lose_end("log/flight.0", at, erasure)
     check_lost_end(first_rows(bracket_report, surviving))
 
     write_file("log/flight.0", "not a log\n")
@@ -797,7 +809,7 @@ test "a loss of any size is noticed after a job's end, and of over 100 records b
   last_crash: crash.Point?,
   loses_power: Bool,
   lost_bytes: u16,
-  loss: Loss,
+  erasure: Erasure,
 ) with scenarios {
   with_tool(() => {
     write_file("job", job_of(record_count))
@@ -817,7 +829,7 @@ test "a loss of any size is noticed after a job's end, and of over 100 records b
     }
 
     size = written_size(path)
-    lose_end(path, size - Int(lost_bytes) % (size - kept + 1), loss)
+    lose_end(path, size - Int(lost_bytes) % (size - kept + 1), erasure)
     bare = bare_report()
     as_crash = CommandResult { stdout: bare.stdout.replace(no_count, stops_here) }
     surviving = row_count(as_crash.stdout)
@@ -874,7 +886,7 @@ test "the loss of one record is noticed once a run has exited with 0" with scena
 }
 
 test "a log whose count is lost or torn gives every row, and carries on" with scenarios {
-  loss: Loss? = each(none, :cut, :zeroed, :overwritten('9'))
+  erasure: Erasure? = each(none, :cut, :zeroed, :overwritten('9'))
   at = each(0, 7)
   has_ended = each(false, true)
   with_tool(() => {
@@ -883,7 +895,7 @@ test "a log whose count is lost or torn gives every row, and carries on" with sc
     _ = run_command(
       if has_ended { "run job --log log" } else { "run job --log log --crash-at 110" }
     )
-    lose_count(loss, at)
+    lose_count(erasure, at)
     expect run_command("report --log log")
       == if has_ended {
         CommandResult { stdout: whole }
@@ -941,8 +953,8 @@ test "a log of 101 records with an empty count is reported as that, and carried 
 }
 
 // Loses the whole count, or spoils each of its entries.
-fn lose_count(loss: Loss?, at: Int) {
-  match loss {
+fn lose_count(erasure: Erasure?, at: Int) {
+  match erasure {
     none => scenarios.remove_file("log/flight.count")
     some(kind) => lose_end("log/flight.count", at, kind)
   }
@@ -950,13 +962,13 @@ fn lose_count(loss: Loss?, at: Int) {
 
 test "with no count, only a log of 100 records or fewer can pass for a crash" with scenarios {
   surviving = each(1, 99, 100, 101, 102, 200, 201, 249, 250)
-  loss: Loss? = each(none, :cut, :zeroed, :overwritten('9'))
+  erasure: Erasure? = each(none, :cut, :zeroed, :overwritten('9'))
   at = each(0, 11)
   with_tool(() => {
     write_file("job", job_of(250))
     whole = run_command("run job --log log").stdout
     if surviving < 250 { cut_log_to(surviving) }
-    lose_count(loss, at)
+    lose_count(erasure, at)
 
     (exit_code, ending) = match surviving {
       1..=100 => (0, stops_here)
@@ -979,10 +991,7 @@ test "a run that saves its first count at any point in a report raises no false 
   operation = each(1..=50)
   with_tool(() => {
     whole = begin_counted_job()
-    if not has_log {
-      scenarios.remove_file("log/flight.0")
-      scenarios.remove_file("log/flight.1")
-    }
+    if not has_log { remove_log_files() }
 
     (report, run) = sim.pause_at_file_operation(
       operation,
@@ -1021,8 +1030,7 @@ test "a report or a power cut at any point as the first count is saved raises no
 test "a log that was removed doesn't leave a false alarm for the next" with scenarios {
   with_tool(() => {
     _ = run_command("run job --log log")
-    scenarios.remove_file("log/flight.0")
-    scenarios.remove_file("log/flight.1")
+    remove_log_files()
     expect run_command("report --log log") == failure("there's no log in log")
     check_crash(bracket_report, 4, :after)
   })
@@ -1096,8 +1104,7 @@ test "a run that ends at any point in a report raises no false alarm" with scena
 test "a report raises no false alarm during a run, even where a log was removed" with scenarios {
   with_tool(() => {
     _ = run_command("run job --log log")
-    scenarios.remove_file("log/flight.0")
-    scenarios.remove_file("log/flight.1")
+    remove_log_files()
     (report, run) = simulate(
       only: [],
       () => tasks.all(
@@ -1202,7 +1209,7 @@ test "a time of over a day refuses the job before anything is logged" with scena
     )
     expect run_command("run job --log log")
       == failure("\"job\", line 4: expected time MILLISECONDS, from 1 to 86400000")
-    expect log_folder().is_empty()
+    expect files_in("log").is_empty()
   })
 }
 
@@ -1250,9 +1257,9 @@ fn log_timed_job() {
 
 // Checks what `blocks` gives with these options, and that it changes and adds no file.
 fn check_blocks(options: Str, expected: CommandResult) {
-  before = log_folder()
+  before = files_in("log")
   expect run_command("blocks --log log {options}") == expected
-  expect log_folder() == before
+  expect files_in("log") == before
 }
 
 test "blocks prints a line for each block start, from the log alone" with scenarios {
@@ -1389,11 +1396,11 @@ test "an option that takes a value can't be given twice, but a flag can" with sc
   )
   with_tool(() => {
     log_timed_job()
-    files = scenarios.main_host().edit_disk(disk => disk.files)
+    files = all_files()
     refused = run_command(command)
     expect refused.exit_code == 2 and refused.stdout == ""
     expect refused.stderr.contains("{option} was given twice")
-    expect scenarios.main_host().edit_disk(disk => disk.files) == files
+    expect all_files() == files
     check_blocks("--changed --changed", run_command("blocks --log log --changed"))
   })
 }
@@ -1545,7 +1552,7 @@ test "any other third word refuses the job before anything is logged" with scena
       "machine max-feed 3000 knob-range 0 150\nN10 F1200 locked  # tap\nN20 F400 lock\n",
     )
     expect run_command("run job --log log") == failure("\"job\", line 3: {message}")
-    expect log_folder().is_empty()
+    expect files_in("log").is_empty()
   })
 }
 
@@ -1566,7 +1573,7 @@ test "a job that's cut within its last line is refused before anything is logged
     write_file("job", start + "N20 F400")
     expect run_command("run job --log log")
       == failure("\"job\", line 3: this line needs a line end, as the file may be cut short")
-    expect log_folder().is_empty()
+    expect files_in("log").is_empty()
 
     write_file("job", start + "N20 F400 locked # ta")
     run = run_command("run job --log log/.")
@@ -1579,7 +1586,7 @@ test "a lock refuses the job if the knob's range leaves out 100%" with scenarios
   with_tool(() => {
     write_file("job", "machine max-feed 3000 knob-range {range}\nN10 F1200\nN20 F400 locked\n")
     expect run_command("run job --log log") == failure("\"job\", line 3: {lock_out_of_range}")
-    expect log_folder().is_empty()
+    expect files_in("log").is_empty()
   })
 }
 
@@ -1610,16 +1617,6 @@ test "blocks marks the locked ones, and a lock alone isn't a change" with scenar
     expect run_command("run job --log log").stdout == holes_report
     check_blocks("--changed", CommandResult { stdout: changed })
   })
-}
-
-// The files in a folder, by name.
-fn files_in(folder: Str) -> Map<Text, List<u8>> {
-  var files = Map<Text, List<u8>>()
-  for path, contents in scenarios.main_host().edit_disk(disk => disk.files) {
-    if path.strip_prefix("{folder}/") is some(name) { files[name] = contents }
-  }
-
-  files
 }
 
 // What a user may do to the folder that shop/log names, while a run is using it.
