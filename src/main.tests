@@ -61,6 +61,22 @@ fn remove_log_files() {
   for path in ["log/flight.0", "log/flight.1"] { scenarios.remove_file(path) }
 }
 
+// No command in these tests makes this many.
+const max_file_operations = 200
+
+// Runs the test once for each file operation of `paused`, which waits just before that one while
+// `meanwhile` runs. That's given the operation's number, from 1. The second result is none in the
+// runs where `paused` ended first.
+fn at_each_file_operation<A, B>(
+  paused: concurrent fn() -> A,
+  meanwhile: concurrent fn(Int) -> B,
+) -> (A, B?) {
+  operation = each(1..=max_file_operations)
+  results = sim.pause_at_file_operation(operation, 1m, paused, _ => meanwhile(operation))
+  if operation == max_file_operations { expect results.1 is none }  // So none was left out.
+  results
+}
+
 test "a run prints the report, and the log alone rebuilds it" with scenarios {
   with_tool(() => {
     expect run_command("run job --log log")
@@ -519,21 +535,16 @@ test "a recovery at any point in a report doesn't spoil it" with scenarios {
 
   // A recovery empties the old file before it marks it as the spare, and may be stopped in between.
   is_old_file_empty = each(false, true)
-  operation = each(1..=50)
   with_tool(() => {
     tear_fifth_record(has_spare)
-    (report, was_paused) = sim.pause_at_file_operation(
-      operation,
-      1m,
+    (report, _) = at_each_file_operation(
       () => run_command("report --log log"),
       _ => {
         expect recover().exit_code == 3
         if is_old_file_empty { write_file("log/flight.0", "") }
-        true
       },
     )
 
-    if operation == 50 { expect was_paused is none }  // So no operation was left out.
     expect report == CommandResult { stdout: cut_report(bracket_report, 4) }
   })
 }
@@ -551,17 +562,10 @@ test "a report and a recovery can overlap in any way" with scenarios {
 
 test "a report at any point in a recovery has every confirmed record" with scenarios {
   has_spare = each(true, false)
-  operation = each(1..=200)
   with_tool(() => {
     tear_fifth_record(has_spare)
-    (_, report) = sim.pause_at_file_operation(
-      operation,
-      1m,
-      () => recover(),
-      _ => run_command("report --log log"),
-    )
+    (_, report) = at_each_file_operation(() => recover(), _ => run_command("report --log log"))
 
-    if operation == 200 { expect report is none }  // So no operation was left out.
     if report is some(result) {
       expect result == CommandResult { stdout: cut_report(bracket_report, 4) }
     }
@@ -710,13 +714,10 @@ test "whatever state a log is in, a run that's refused for what it holds changes
 
 test "a run that's refused changes nothing, whenever another run tears the log" with scenarios {
   has_log = each(false, true)
-  operation = each(1..=180)
   with_tool(() => {
     write_file("other", bracket_job.replace("knob 80", "knob 70"))
     if has_log { _ = run_command("run job --log log --crash-at 2") }
-    (other, left_by_rival) = sim.pause_at_file_operation(
-      operation,
-      1m,
+    (other, left_by_rival) = at_each_file_operation(
       () => run_command("run other --log log --crash-at 3 --crash-point before"),
       _ => {
         _ = run_command("run job --log log --crash-at 5 --crash-point torn")
@@ -724,7 +725,6 @@ test "a run that's refused changes nothing, whenever another run tears the log" 
       },
     )
 
-    if operation == 180 { expect left_by_rival is none }  // So no operation was left out.
     if other.exit_code != 3 {
       expect other == failure(different_job)
       expect files_in("log") == left_by_rival
@@ -988,19 +988,15 @@ test "with no count, only a log of 100 records or fewer can pass for a crash" wi
 test "a run that saves its first count at any point in a report raises no false alarm"
     with scenarios {
   has_log = each(true, false)
-  operation = each(1..=50)
   with_tool(() => {
     whole = begin_counted_job()
     if not has_log { remove_log_files() }
 
-    (report, run) = sim.pause_at_file_operation(
-      operation,
-      1m,
+    (report, run) = at_each_file_operation(
       () => run_command("report --log log"),
       _ => run_command("run job --log log --crash-at 150"),
     )
 
-    if operation == 50 { expect run is none }  // So no operation was left out.
     if has_log or report != failure("there's no log in log") { check_no_alarm(report, whole, "") }
   })
 }
@@ -1008,12 +1004,9 @@ test "a run that saves its first count at any point in a report raises no false 
 test "a report or a power cut at any point as the first count is saved raises no false alarm"
     with scenarios {
   loses_power = each(false, true)
-  operation = each(1..=200)
   with_tool(() => {
     whole = begin_counted_job()
-    (run, report) = sim.pause_at_file_operation(
-      operation,
-      1m,
+    (run, report) = at_each_file_operation(
       () => run_command("run job --log log --crash-at 102"),
       _ => {
         if loses_power { scenarios.power_loss() }
@@ -1021,7 +1014,6 @@ test "a report or a power cut at any point as the first count is saved raises no
       },
     )
 
-    if operation == 200 { expect report is none }  // So no operation was left out.
     check_no_alarm(report else run_command("report --log log"), whole, first_rows(whole, 99))
     check_no_alarm(run_command("report --log log"), whole, run.stdout)
   })
@@ -1086,17 +1078,13 @@ test "with no room for the count, a run fails and can be carried on" with scenar
 }
 
 test "a run that ends at any point in a report raises no false alarm" with scenarios {
-  operation = each(1..=40)
   with_tool(() => {
     whole = begin_counted_job()
-    (report, run) = sim.pause_at_file_operation(
-      operation,
-      1m,
+    (report, run) = at_each_file_operation(
       () => run_command("report --log log"),
       _ => run_command("run job --log log"),
     )
 
-    if operation == 40 { expect run is none }  // So no operation was left out.
     check_no_alarm(report, whole, first_rows(whole, 99))
   })
 }
@@ -1662,9 +1650,9 @@ fn log_until(job: Str, folder: Str, last: crash.Crash) {
   expect run_command("run {job} --log {folder} {options}").exit_code == 3
 }
 
-// Disturbs a run's folder just before one of its file operations, and returns false if it has
-// fewer. The other job's log had the same crash as the run's own, so that the two look alike.
-fn check_upheaval(upheaval: Upheaval, operation: Int, job: Str, earlier: crash.Crash?) -> Bool {
+// Disturbs a run's folder just before each of its file operations. The other job's log had the same
+// crash as the run's own, so that the two look alike.
+fn check_upheaval(upheaval: Upheaval, job: Str, earlier: crash.Crash?) {
   write_file("job", job)
   write_file("other", job.replace("3000", "900"))
   whole = run_command("run job --log whole").stdout
@@ -1678,14 +1666,12 @@ fn check_upheaval(upheaval: Upheaval, operation: Int, job: Str, earlier: crash.C
   if earlier is some(last) { log_until("job", "shop/log", last) }
   log_until("other", "rival/log", earlier else crash.Crash { record: 2, point: :torn })
   others_files = files_in("rival/log")
-  (run, folders) = sim.pause_at_file_operation(
-    operation,
-    1m,
+  (run, disturbed) = at_each_file_operation(
     () => run_command("run job --log shop/log"),
-    _ => upheave(upheaval),
+    operation => (operation, upheave(upheaval)),
   )
 
-  (own_folder, others_folder) = folders else return false
+  (operation, (own_folder, others_folder)) = disturbed else return
   expect files_in(others_folder) == others_files
   expect run.exit_code is 0 | 1 and whole.starts_with(run.stdout)
   if run.exit_code == 0 { expect run.stdout == whole }
@@ -1694,12 +1680,10 @@ fn check_upheaval(upheaval: Upheaval, operation: Int, job: Str, earlier: crash.C
   is_begun_anew = upheaval is :moved | :removed and not files_in("shop/log").is_empty()
   if is_begun_anew { expect operation == 1 and run.exit_code == 0 }
 
-  folder = (if is_begun_anew { "shop/log" } else { own_folder }) else return true
+  folder = (if is_begun_anew { "shop/log" } else { own_folder }) else return
   if not run.stdout.is_empty() {
     check_no_alarm(run_command("report --log {folder}"), whole, run.stdout)
   }
-
-  true
 }
 
 test "whenever its folder is moved, removed or replaced, a run changes no log but its own"
@@ -1714,9 +1698,5 @@ test "whenever its folder is moved, removed or replaced, a run changes no log bu
   )
   (record_count, earlier) = start
   upheaval = each(Upheaval.all)
-  operation = each(1..=200)
-  with_tool(() => {
-    was_disturbed = check_upheaval(upheaval, operation, job_of(record_count), earlier)
-    if operation == 200 { expect not was_disturbed }  // So no operation was left out.
-  })
+  with_tool(() => check_upheaval(upheaval, job_of(record_count), earlier))
 }
