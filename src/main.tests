@@ -61,6 +61,24 @@ fn remove_log_files() {
   for path in ["log/flight.0", "log/flight.1"] { scenarios.remove_file(path) }
 }
 
+// The command that runs a job and crashes at this record. With no point, it leaves that option out.
+fn crash_command(
+  record: Int,
+  point: crash.Point? = none,
+  job: Str = "job",
+  log: Str = "log",
+) -> Text {
+  command = "run {job} --log {log} --crash-at {record}"
+  if point is some(chosen) { "{command} --crash-point {chosen.name}" } else { command }
+}
+
+// Runs that command, checks that it gets as far as its crash, and returns what it printed.
+fn log_until(record: Int, point: crash.Point? = none, job: Str = "job", log: Str = "log") -> Text {
+  crashed = run_command(crash_command(record, point, job, log))
+  expect crashed.exit_code == 3
+  crashed.stdout
+}
+
 // No command in these tests makes this many.
 const max_file_operations = 200
 
@@ -106,7 +124,7 @@ test "a missing job, log or option is reported" with scenarios {
 test "a folder's name may end with /., whether or not the folder exists" with scenarios {
   has_log = each(false, true)
   with_tool(() => {
-    if has_log { _ = run_command("run job --log log --crash-at 4") }
+    if has_log { _ = log_until(4) }
     run = run_command("run job --log log/.")
     expect run.exit_code == 0 and run.stdout == bracket_report
     expect run_command("report --log log") == CommandResult { stdout: bracket_report }
@@ -120,11 +138,9 @@ test "however a folder's name is spelled, each command uses the same log" with s
   point: crash.Point = each(:torn, :after)
   name = "{start}shop{middle}log{end}"
   with_tool(() => {
-    crashed = run_command("run job --log {name} --crash-at 4 --crash-point {point.name}")
-    expect crashed.exit_code == 3
+    printed = log_until(4, point, log: name)
     scenarios.power_loss()
-    expect run_command("report --log shop/log")
-      == CommandResult { stdout: crashed.stdout + stops_here }
+    expect run_command("report --log shop/log") == CommandResult { stdout: printed + stops_here }
 
     run = run_command("run job --log {name}")
     expect run.exit_code == 0 and run.stdout == bracket_report
@@ -200,12 +216,11 @@ fn check_crash(whole: Str, record: Int, point: crash.Point) {
 
   // The disk still takes what a dead recorder had written.
   surviving = if point is :unsynced { record } else { confirmed }
-  expect run_command("run job --log log --crash-at {record} --crash-point {point.name}")
-    == CommandResult {
-      exit_code: 3,
-      stdout: first_rows(whole, confirmed),
-      stderr: new_log_notice + "knobrec: injected a crash {point.description} record {record}\n",
-    }
+  expect run_command(crash_command(record, point)) == CommandResult {
+    exit_code: 3,
+    stdout: first_rows(whole, confirmed),
+    stderr: new_log_notice + "knobrec: injected a crash {point.description} record {record}\n",
+  }
 
   expect run_command("report --log log") == CommandResult { stdout: cut_report(whole, surviving) }
 
@@ -263,7 +278,7 @@ test "a record that outgrows the log's file is torn like any other" with scenari
   expect growing_records(widest_block, 1200).has(1197)
   with_tool(() => {
     write_file("job", long_job(widest_block, 1200))
-    expect run_command("run job --log log --crash-at 1197 --crash-point torn").exit_code == 3
+    _ = log_until(1197, :torn)
     expect run_command("run job --log log").exit_code == 0
     expect read_file_bytes("log/flight.torn") is not none
   })
@@ -326,9 +341,8 @@ fn check_job(job: model.Job, mishaps: [Mishap], picking: model.Picking = model.P
   for mishap in mishaps {
     if logged == job.record_count() { break }
     record = logged + 1 + Int(mishap.skipped) % (job.record_count() - logged)
-    crashed = run_command("run job --log log --crash-at {record} --crash-point {mishap.point.name}")
     confirmed = if mishap.point is :after { record } else { record - 1 }
-    expect crashed.exit_code == 3 and crashed.stdout == first_rows(whole, confirmed)
+    expect log_until(record, mishap.point) == first_rows(whole, confirmed)
 
     if mishap.loses_power { scenarios.power_loss() }
     replayed = run_command("report --log log").stdout
@@ -389,9 +403,7 @@ test "whatever fails, each row that was printed is replayed, and no row is wrong
   earlier_crash: crash.Point? = each(none, :before, :torn, :unsynced, :after)
   with_tool(() => {
     var printed = ""
-    if earlier_crash is some(point) {
-      printed = run_command("run job --log log --crash-at 5 --crash-point {point.name}").stdout
-    }
+    if earlier_crash is some(point) { printed = log_until(5, point) }
 
     run = simulate(() => run_command("run job --log log"))
     expect bracket_report.starts_with(run.stdout)
@@ -414,7 +426,7 @@ test "whatever fails, each row that was printed is replayed, and no row is wrong
 
 test "a report can be read while the job is running" with scenarios {
   with_tool(() => {
-    _ = run_command("run job --log log --crash-at 2")
+    _ = log_until(2)
     scenarios.set_disk_fault(:slow(1s))
     process = start_command("run job --log log")
     expect scenarios.becomes_true(1m, () => process.stdout().contains("N20"))
@@ -443,11 +455,9 @@ test "damage inside the log is reported, and not replayed as other feeds" with s
 // Leaves six records in the log, and returns the paths of the file that has them and of the spare.
 // Recovering from a torn record moves the records from one to the other.
 fn log_six_records(is_recovered: Bool) -> (Text, Text) {
-  if is_recovered {
-    _ = run_command("run job --log log --crash-at 4 --crash-point torn")
-  }
+  if is_recovered { _ = log_until(4, :torn) }
 
-  expect run_command("run job --log log --crash-at 6").exit_code == 3
+  _ = log_until(6)
   if is_recovered { ("log/flight.1", "log/flight.0") } else { ("log/flight.0", "log/flight.1") }
 }
 
@@ -460,7 +470,7 @@ test "a log that has lost its spare file still gives every record" with scenario
       == CommandResult { stdout: cut_report(bracket_report, 6) }
     expect read_file_bytes(spare) is none
 
-    expect run_command("run job --log log --crash-at 6")
+    expect run_command(crash_command(6))
       == failure("can't crash at record 6, since it's already in the log")
     expect run_command("run job --log log") == CommandResult { stdout: bracket_report }
     expect run_command("report --log log") == CommandResult { stdout: bracket_report }
@@ -521,14 +531,12 @@ test "a folder with neither file has no log" with scenarios {
 
 // Leaves four records and a torn one, so that the next run has to recover the log.
 fn tear_fifth_record(has_spare: Bool) {
-  expect run_command("run job --log log --crash-at 5 --crash-point torn").exit_code == 3
+  _ = log_until(5, :torn)
   if not has_spare { scenarios.remove_file("log/flight.1") }
 }
 
 // This recovers the log, and stops before it adds to it.
-fn recover() -> CommandResult {
-  run_command("run job --log log --crash-at 5 --crash-point before")
-}
+fn recover() -> CommandResult { run_command(crash_command(5, :before)) }
 
 test "a recovery at any point in a report doesn't spoil it" with scenarios {
   has_spare = each(true, false)
@@ -580,9 +588,7 @@ test "whatever fails as a torn record is recovered, the earlier records are kept
   turn_count = each(0, 160)
   with_tool(() => {
     write_file("job", concat([bracket_job, "knob 90\n".repeat(turn_count)]))
-    expect run_command(
-      "run job --log log --crash-at {10 + turn_count} --crash-point torn"
-    ).exit_code == 3
+    _ = log_until(10 + turn_count, :torn)
     check_all_or_nothing("run job --log log", reads: ["report --log log"], ignored_files: [
       "log/flight.0", "log/flight.1", "log/flight.torn",
     ])
@@ -593,7 +599,7 @@ test "with no room to recover the log, a run prints nothing and loses nothing" w
   point: crash.Point = each(:torn, :unsynced)
   surviving = if point is :unsynced { 5 } else { 4 }
   with_tool(() => {
-    _ = run_command("run job --log log --crash-at 5 --crash-point {point.name}")
+    _ = log_until(5, point)
     scenarios.set_disk_fault(:full)
     refused = run_command("run job --log log")
     expect refused.exit_code == 1 and refused.stdout == ""
@@ -612,7 +618,7 @@ test "with no room to recover the log, a run prints nothing and loses nothing" w
 
 test "with no room for a record, a run prints only the rows before it" with scenarios {
   with_tool(() => {
-    _ = run_command("run job --log log --crash-at 5")
+    _ = log_until(5)
     scenarios.set_disk_fault(:full)
     expect run_command("run job --log log") == CommandResult {
       ..failure("it can't be saved now: full"),
@@ -639,7 +645,7 @@ const different_job = "the log in log holds a different job"
 
 test "a different job leaves a torn log as it is" with scenarios {
   with_tool(() => {
-    _ = run_command("run job --log log --crash-at 7 --crash-point torn")
+    _ = log_until(7, :torn)
     write_file("other", bracket_job.replace("knob 80", "knob 70"))
     check_refused("run other --log log", different_job)
     expect run_command("report --log log")
@@ -650,7 +656,7 @@ test "a different job leaves a torn log as it is" with scenarios {
 // Copies in the file of a log that has been recovered, which makes it the newer of the two.
 fn copy_in_foreign_spare() {
   write_file("foreign", bracket_job.replace("3000", "2500"))
-  _ = run_command("run foreign --log elsewhere --crash-at 4 --crash-point torn")
+  _ = log_until(4, :torn, job: "foreign", log: "elsewhere")
   _ = run_command("run foreign --log elsewhere")
   write_file("log/flight.1", log_file("elsewhere/flight.1"))
 }
@@ -679,7 +685,7 @@ test "whatever state a log is in, a run that's refused for what it holds changes
 ) with scenarios {
   with_tool(() => {
     (current, spare) = log_six_records(is_recovered)
-    _ = run_command("run job --log log --crash-at 8 --crash-point {last_crash.name}")
+    _ = log_until(8, last_crash)
     if loses_power { scenarios.power_loss() }
     if not has_spare { scenarios.remove_file(spare) }
 
@@ -688,10 +694,8 @@ test "whatever state a log is in, a run that's refused for what it holds changes
         write_file("other", bracket_job.replace("knob 75", "knob 70"))
         check_refused("run other --log log", different_job)
       }
-      :crash_is_logged => check_refused(
-        "run job --log log --crash-at 7",
-        "can't crash at record 7, since it's already in the log",
-      )
+      :crash_is_logged =>
+        check_refused(crash_command(7), "can't crash at record 7, since it's already in the log")
       :damaged(damage) => {
         inflict(damage, current)
 
@@ -716,11 +720,11 @@ test "a run that's refused changes nothing, whenever another run tears the log" 
   has_log = each(false, true)
   with_tool(() => {
     write_file("other", bracket_job.replace("knob 80", "knob 70"))
-    if has_log { _ = run_command("run job --log log --crash-at 2") }
+    if has_log { _ = log_until(2) }
     (other, left_by_rival) = at_each_file_operation(
-      () => run_command("run other --log log --crash-at 3 --crash-point before"),
+      () => run_command(crash_command(3, :before, job: "other")),
       _ => {
-        _ = run_command("run job --log log --crash-at 5 --crash-point torn")
+        _ = run_command(crash_command(5, :torn))
         files_in("log")
       },
     )
@@ -813,12 +817,13 @@ test "a loss of any size is noticed after a job's end, and of over 100 records b
 ) with scenarios {
   with_tool(() => {
     write_file("job", job_of(record_count))
-    if is_recovered {
-      _ = run_command("run job --log log --crash-at 3 --crash-point torn")
+    if is_recovered { _ = log_until(3, :torn) }
+
+    printed = match last_crash {
+      some(point) => log_until(record_count, point)
+      none => run_command("run job --log log").stdout
     }
 
-    crash_options = last_crash.map(point => " --crash-at {record_count} --crash-point {point.name}")
-    printed = run_command("run job --log log{crash_options else ""}").stdout
     if loses_power { scenarios.power_loss() }
 
     // This keeps the file's heading, and the copy that a recovery made, whose loss is damage.
@@ -854,7 +859,7 @@ test "a loss of any size is noticed after a job's end, and of over 100 records b
 
 // Leaves the log with just this many of the job's records, as a copy that broke off would.
 fn cut_log_to(surviving: Int) {
-  _ = run_command("run job --log short --crash-at {surviving + 1} --crash-point before")
+  _ = log_until(surviving + 1, :before, log: "short")
   copy_log_files(from: "short", to: "log")
 }
 
@@ -863,7 +868,7 @@ test "the loss of 101 confirmed records is noticed, wherever the run crashed" wi
   point = each(crash.Point.all)
   with_tool(() => {
     write_file("job", job_of(302))
-    printed = run_command("run job --log log --crash-at {record} --crash-point {point.name}").stdout
+    printed = log_until(record, point)
     scenarios.power_loss()
     surviving = (if point is :after { record } else { record - 1 }) - 101
     cut_log_to(surviving)
@@ -874,9 +879,7 @@ test "the loss of 101 confirmed records is noticed, wherever the run crashed" wi
 test "the loss of one record is noticed once a run has exited with 0" with scenarios {
   earlier_crash: crash.Point? = each(none, :before, :torn, :unsynced, :after)
   with_tool(() => {
-    if earlier_crash is some(point) {
-      _ = run_command("run job --log log --crash-at 10 --crash-point {point.name}")
-    }
+    if earlier_crash is some(point) { _ = log_until(10, point) }
 
     expect run_command("run job --log log").exit_code == 0
     scenarios.power_loss()
@@ -892,9 +895,7 @@ test "a log whose count is lost or torn gives every row, and carries on" with sc
   with_tool(() => {
     write_file("job", job_of(120))
     whole = run_command("run job --log whole").stdout
-    _ = run_command(
-      if has_ended { "run job --log log" } else { "run job --log log --crash-at 110" }
-    )
+    _ = if has_ended { run_command("run job --log log").stdout } else { log_until(110) }
     lose_count(erasure, at)
     expect run_command("report --log log")
       == if has_ended {
@@ -941,12 +942,12 @@ test "a log of 101 records with an empty count is reported as that, and carried 
   with_tool(() => {
     write_file("job", job)
     whole = run_command("run job --log whole").stdout
-    crashed = run_command("run job --log log --crash-at 101")
-    expect crashed.exit_code == 3 and crashed.stdout == first_rows(whole, 101)
+    printed = log_until(101)
+    expect printed == first_rows(whole, 101)
 
     write_file("log/flight.count", "")
     expect run_command("report --log log")
-      == CommandResult { exit_code: 1, stdout: crashed.stdout + no_count }
+      == CommandResult { exit_code: 1, stdout: printed + no_count }
     check_blocks("--block 330-340", CommandResult { exit_code: 1, stdout: blocks + no_count })
     expect run_command("run job --log log/.") == CommandResult { stdout: whole }
   })
@@ -994,7 +995,7 @@ test "a run that saves its first count at any point in a report raises no false 
 
     (report, run) = at_each_file_operation(
       () => run_command("report --log log"),
-      _ => run_command("run job --log log --crash-at 150"),
+      _ => run_command(crash_command(150)),
     )
 
     if has_log or report != failure("there's no log in log") { check_no_alarm(report, whole, "") }
@@ -1007,7 +1008,7 @@ test "a report or a power cut at any point as the first count is saved raises no
   with_tool(() => {
     whole = begin_counted_job()
     (run, report) = at_each_file_operation(
-      () => run_command("run job --log log --crash-at 102"),
+      () => run_command(crash_command(102)),
       _ => {
         if loses_power { scenarios.power_loss() }
         run_command("report --log log")
@@ -1032,7 +1033,7 @@ test "a log that was removed doesn't leave a false alarm for the next" with scen
 // way: in a new file, at that file's end, and in a new file again. Returns the whole report.
 fn begin_counted_job() -> Text {
   write_file("job", job_of(202))
-  expect run_command("run job --log log --crash-at 99").exit_code == 3
+  _ = log_until(99)
   run_command("run job --log whole").stdout
 }
 
@@ -1066,7 +1067,7 @@ test "whatever fails as records are counted, there's no false alarm and a loss i
 
 test "with no room for the count, a run fails and can be carried on" with scenarios {
   with_tool(() => {
-    _ = run_command("run job --log log --crash-at 10")
+    _ = log_until(10)
     scenarios.set_disk_fault(:full)
     run = run_command("run job --log log")
     expect run.exit_code == 1 and run.stdout == bracket_report
@@ -1137,8 +1138,7 @@ test "a job is torn, refused, carried on and then cut back to nothing" with scen
     start = "machine max-feed 2000 knob-range 10 120\nN10 F900\n"
     write_file("job", start + "knob 60\nN20 F1999\nhold\nknob 120\nresume\nN30 F55\n")
     write_file("other", start + "knob 70\n")
-    torn = run_command("run job --log log --crash-at 7 --crash-point torn")
-    expect torn.exit_code == 3 and torn.stdout == first_rows(whole, 6)
+    expect log_until(7, :torn) == first_rows(whole, 6)
     check_refused("run other --log log", different_job)
     expect run_command("report --log log") == CommandResult { stdout: cut_report(whole, 6) }
 
@@ -1396,8 +1396,7 @@ test "an option that takes a value can't be given twice, but a flag can" with sc
 test "the log's last block is the unfinished one, whatever is picked" with scenarios {
   with_tool(() => {
     write_file("job", timed_job)
-    expect run_command("run job --log log --crash-at 18 --crash-point torn").stdout
-      == first_rows(timed_report, 17)
+    expect log_until(18, :torn) == first_rows(timed_report, 17)
 
     tens = first_rows(timed_blocks, 1)
       + "    14  N10        2        2500    2500     3000     3000         250         0"
@@ -1416,7 +1415,7 @@ test "the log's last block is the unfinished one, whatever is picked" with scena
 test "blocks can be read while the job is running" with scenarios {
   with_tool(() => {
     write_file("job", timed_job)
-    _ = run_command("run job --log log --crash-at 2")
+    _ = log_until(2)
     scenarios.set_disk_fault(:slow(1s))
     process = start_command("run job --log log")
     expect scenarios.becomes_true(1m, () => process.stdout().contains("N20"))
@@ -1509,8 +1508,7 @@ test "a turn in a locked block isn't forgotten, through a crash at any point" wi
 
 fn tear_holes_job() {
   write_file("job", holes_job)
-  torn = run_command("run job --log log --crash-at 13 --crash-point torn")
-  expect torn.exit_code == 3 and torn.stdout == first_rows(holes_report, 12)
+  expect log_until(13, :torn) == first_rows(holes_report, 12)
 }
 
 test "a job that locks or unlocks a logged block is a different job" with scenarios {
@@ -1644,12 +1642,6 @@ fn upheave(upheaval: Upheaval) -> (Text?, Text) {
   })
 }
 
-// Logs a job as far as a crash at this record.
-fn log_until(job: Str, folder: Str, last: crash.Crash) {
-  options = "--crash-at {last.record} --crash-point {last.point.name}"
-  expect run_command("run {job} --log {folder} {options}").exit_code == 3
-}
-
 // Disturbs a run's folder just before each of its file operations. The other job's log had the same
 // crash as the run's own, so that the two look alike.
 fn check_upheaval(upheaval: Upheaval, job: Str, earlier: crash.Crash?) {
@@ -1663,8 +1655,9 @@ fn check_upheaval(upheaval: Upheaval, job: Str, earlier: crash.Crash?) {
     io.make_folders("shop/log")
   })
 
-  if earlier is some(last) { log_until("job", "shop/log", last) }
-  log_until("other", "rival/log", earlier else crash.Crash { record: 2, point: :torn })
+  if earlier is some(last) { _ = log_until(last.record, last.point, log: "shop/log") }
+  rivals = earlier else crash.Crash { record: 2, point: :torn }
+  _ = log_until(rivals.record, rivals.point, job: "other", log: "rival/log")
   others_files = files_in("rival/log")
   (run, disturbed) = at_each_file_operation(
     () => run_command("run job --log shop/log"),
