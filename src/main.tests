@@ -12,27 +12,11 @@ import server/scenarios {
   start_command, write_file,
 }
 import ./model
-
-const bracket_job: [u8] = embed "../examples/bracket.job"
-
-const bracket_report = """
-  Maximum feed 3000, knob from 0% to 150%
-  record  block   event        programmed  override  effective
-       1  -       job start             -      100%          0
-       2  N10     block start        1200      100%       1200
-       3  N10     knob turn          1200       80%        960
-       4  N20     block start         333       80%        266
-       5  N20     hold                333       80%          0  held
-       6  N20     knob turn           333       75%          0  held
-       7  N20     resume              333       75%        249
-       8  N30     block start        2500       75%       1875
-       9  N30     knob turn          2500      150%       3000  at maximum
-      10  -       job end               -      150%          0
-
-  """
-
-// The log library says this itself.
-const new_log_notice = "journal: flight wasn't in log, so a new empty one was created there\n"
+import ./tests/samples {
+  bracket_job, bracket_report, cut_report, different_job, first_rows, holes_job, holes_report,
+  job_of, lock_out_of_range, lost_end, new_log_notice, no_count, row_count, stops_here,
+  timed_blocks, timed_job, timed_report,
+}
 
 fn with_tool(scene: fn()) {
   scenarios.run(main, autostart: false, files: [("job", bracket_job)], scene)
@@ -196,20 +180,6 @@ test "a run whose reader has gone stops, and can be carried on" with scenarios {
   })
 }
 
-const stops_here = "The log stops here, before the end of the job.\n"
-
-// The part of a report that covers this many records. The heading has two lines.
-fn first_rows(report: Str, count: Int) -> Text {
-  if count == 0 { "" } else { report.lines()[..2 + count].join("\n") + "\n" }
-}
-
-// What `report` should print for a log that has this many of a whole report's records.
-fn cut_report(whole: Str, count: Int) -> Text {
-  if count == 0 { return "The log has no records.\n" }
-  rows = first_rows(whole, count)
-  if rows == whole { rows } else { rows + stops_here }
-}
-
 // Crashes a first run of the job, whose report is `whole`, and then replays it and carries it on.
 fn check_crash(whole: Str, record: Int, point: crash.Point) {
   confirmed = if point is :after { record } else { record - 1 }
@@ -299,6 +269,7 @@ test "a crash that could never happen is refused" with scenarios {
 
 // `skipped` is how many records a run logs before the one that it crashes at.
 data Mishap { skipped: u16, point: crash.Point, loses_power: Bool }
+
 type Mishaps = List<Mishap> where 1 <= it.size <= 4
 
 fn single_spaced(output: Str) -> List<Text> {
@@ -496,7 +467,9 @@ test "a log that has lost the file with its records is damaged, and isn't begun 
 
 // Each offset is in the file's heading or in a record that others follow.
 type Offset = Int where 0 <= it < 190
+
 type HeadingSize = Int where 0 <= it < 14
+
 type Damage = changed_byte(Offset) | cut_heading(HeadingSize) | written_over(Text)
 
 fn inflict(damage: Damage, path: Str) {
@@ -641,8 +614,6 @@ fn check_refused(command: Str, message: Str) {
   expect files_in("log") == before
 }
 
-const different_job = "the log in log holds a different job"
-
 test "a different job leaves a torn log as it is" with scenarios {
   with_tool(() => {
     _ = log_until(7, :torn)
@@ -672,6 +643,7 @@ test "a run that's refused for another log's spare keeps its own job's records" 
 }
 
 const new_log_heading = "\n2184213496 1 \n"
+
 const new_spare: Text = "\n{"-".repeat(62)}\n"
 
 type Reason = different_job | crash_is_logged | damaged(Damage) | lost_records
@@ -736,8 +708,6 @@ test "a run that's refused changes nothing, whenever another run tears the log" 
   })
 }
 
-const lost_end = "The log has lost its end: confirmed records are missing.\n"
-
 // Checks that `report` gives these rows and says that the log has lost its end, and `run` is
 // refused.
 fn check_lost_end(rows: Str) {
@@ -782,12 +752,6 @@ test "a log that was begun before records were counted has lost nothing" with sc
   })
 }
 
-// A job of this many records, nearly all of them turns of the knob.
-fn job_of(record_count: Int) -> Text {
-  "machine max-feed 3000 knob-range 0 150\n"
-    + List.filled_by(record_count - 2, turn => "knob {turn % 151}\n").join("")
-}
-
 fn copy_log_files(from: Str, to: Str) {
   for name in ["flight.0", "flight.1"] { write_file("{to}/{name}", log_file("{from}/{name}")) }
 }
@@ -802,8 +766,6 @@ fn bare_report() -> CommandResult {
 fn written_size(path: Str) -> Int {
   (log_file(path).find_last_where(byte => byte != 0) else -1) + 1
 }
-
-fn row_count(report: Str) -> Int { max(report.trim_suffix(stops_here).lines().size - 2, 0) }
 
 type RecordCount = Int where 5 <= it <= 260
 
@@ -911,8 +873,6 @@ test "a log whose count is lost or torn gives every row, and carries on" with sc
     check_lost_end(first_rows(whole, 119))
   })
 }
-
-const no_count = "The log stops here and has no count, so its end may be missing.\n"
 
 test "a copy that broke off before the count doesn't pass for a crash" with scenarios {
   with_tool(() => {
@@ -1150,36 +1110,6 @@ test "a job is torn, refused, carried on and then cut back to nothing" with scen
   })
 }
 
-const timed_job: [u8] = embed "../examples/timed.job"
-
-const timed_report = """
-  Maximum feed 3000, knob from 0% to 150%
-  record  block   event        programmed  override  effective
-       1  -       job start             -      100%          0
-       2  -       500 ms                -      100%          0
-       3  N10     block start        1200      100%       1200
-       4  N10     1000 ms            1200      100%       1200
-       5  N10     knob turn          1200       80%        960
-       6  N10     3000 ms            1200       80%        960
-       7  N20     block start         333       80%        266
-       8  N20     700 ms              333       80%        266
-       9  N20     hold                333       80%          0  held
-      10  N20     2000 ms             333       80%          0  held
-      11  N20     knob turn           333      150%          0  held
-      12  N30     block start        2500      150%          0  held
-      13  N30     400 ms             2500      150%          0  held
-      14  N10     block start        2500      150%          0  held
-      15  N10     resume             2500      150%       3000  at maximum
-      16  N10     250 ms             2500      150%       3000  at maximum
-      17  N10     knob turn          2500      100%       2500
-      18  N10     500 ms             2500      100%       2500
-      19  N20     block start         333      100%        333
-      20  N20     900 ms              333      100%        333
-      21  N40     block start          50      100%         50
-      22  -       job end               -      100%          0
-
-  """
-
 test "each time line is a record like any other, through a crash at any point" with scenarios {
   record = each(2, 10, 18, 22)
   point = each(crash.Point.all)
@@ -1224,19 +1154,6 @@ test "a log from before there was time still reads and carries on" with scenario
     expect run_command("run job --log log") == CommandResult { stdout: bracket_report }
   })
 }
-
-const timed_blocks = """
-  Maximum feed 3000, knob from 0% to 150%
-  record  block   pass  programmed  lowest  highest  average  cutting ms   held ms
-       3  N10        1        1200     960     1200     1020        4000         0
-       7  N20        1         333     266      266      266         700      2000  held
-      12  N30        1        2500       -        -        -           0       400  held
-      14  N10        2        2500    2500     3000     2666         750         0  held, at maximum
-      19  N20        2         333     333      333      333         900         0
-      21  N40        1          50      50       50        -           0         0
-  Blocks shown: 6 of 6. Cutting: 6350 ms. Held: 2400 ms.
-
-  """
 
 fn log_timed_job() {
   write_file("job", timed_job)
@@ -1469,34 +1386,6 @@ test "a locked block cuts at 100%, and its rows say where the knob is" with scen
   })
 }
 
-const holes_job: [u8] = embed "../examples/holes.job"
-
-const holes_report = """
-  Maximum feed 3000, knob from 0% to 150%
-  record  block   event        programmed  override  effective
-       1  -       job start             -      100%          0
-       2  -       knob turn             -      120%          0
-       3  N10     block start        1000      120%       1200
-       4  N10     1000 ms            1000      120%       1200
-       5  N20     block start         500      100%        500  locked, knob at 120%
-       6  N20     600 ms              500      100%        500  locked, knob at 120%
-       7  N20     knob turn           500      100%        500  locked, knob at 0%
-       8  N20     400 ms              500      100%        500  locked, knob at 0%
-       9  N30     block start         450      100%        450  locked, knob at 0%
-      10  N30     200 ms              450      100%        450  locked, knob at 0%
-      11  N30     hold                450      100%          0  held, locked, knob at 0%
-      12  N30     knob turn           450      100%          0  held, locked, knob at 70%
-      13  N30     3000 ms             450      100%          0  held, locked, knob at 70%
-      14  N30     resume              450      100%        450  locked, knob at 70%
-      15  N30     300 ms              450      100%        450  locked, knob at 70%
-      16  N20     block start         500       70%        350
-      17  N20     800 ms              500       70%        350
-      18  N40     block start        3500      100%       3000  at maximum, locked, knob at 70%
-      19  N40     100 ms             3500      100%       3000  at maximum, locked, knob at 70%
-      20  -       job end               -       70%          0
-
-  """
-
 test "a turn in a locked block isn't forgotten, through a crash at any point" with scenarios {
   record = each(1..=20)
   point = each(crash.Point.all)
@@ -1541,8 +1430,6 @@ test "any other third word refuses the job before anything is logged" with scena
     expect files_in("log").is_empty()
   })
 }
-
-const lock_out_of_range = "a locked block runs at 100%, which is outside the knob's range"
 
 test "a job that's cut within its last line is refused before anything is logged" with scenarios {
   start = "machine max-feed 3000 knob-range 0 150\nknob 80\n"
