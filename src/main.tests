@@ -1,7 +1,6 @@
 // These tests run the real main on a simulated machine.
 import codec
 import file_details
-import sim
 import system { FakeDisk }
 import tasks
 import feed/machine { KnobRange, Machine }
@@ -12,71 +11,21 @@ import server/scenarios {
   start_command, write_file,
 }
 import ./model
+import ./tests/checks { check_blocks, check_crash, check_lost_end, check_no_alarm, check_refused }
+import ./tests/helpers {
+  Damage, all_files, at_each_file_operation, copy_log_files, crash_command, cut_log_to, failure,
+  files_in, inflict, log_file, log_six_records, log_timed_job, log_until, new_log_heading,
+  new_spare, remove_log_files, tear_holes_job,
+}
 import ./tests/samples {
   bracket_job, bracket_report, cut_report, different_job, first_rows, holes_job, holes_report,
   job_of, lock_out_of_range, lost_end, new_log_notice, no_count, row_count, stops_here,
   timed_blocks, timed_job, timed_report,
 }
 
-fn with_tool(scene: fn()) {
+// Runs a scene on a machine that has the program, and bracket.job in a file named job.
+pub fn with_tool(scene: fn()) {
   scenarios.run(main, autostart: false, files: [("job", bracket_job)], scene)
-}
-
-fn failure(message: Str) -> CommandResult {
-  CommandResult { exit_code: 1, stderr: "knobrec: {message}\n" }
-}
-
-fn all_files() -> Map<Text, List<u8>> { scenarios.main_host().edit_disk(disk => disk.files) }
-
-// The files in a folder, by name.
-fn files_in(folder: Str) -> Map<Text, List<u8>> {
-  var files = Map<Text, List<u8>>()
-  for path, contents in all_files() {
-    if path.strip_prefix("{folder}/") is some(name) { files[name] = contents }
-  }
-
-  files
-}
-
-fn log_file(path: Str) -> List<u8> { read_file_bytes(path) else panic("a run makes this file") }
-
-// Removes the log's two files, and leaves its count.
-fn remove_log_files() {
-  for path in ["log/flight.0", "log/flight.1"] { scenarios.remove_file(path) }
-}
-
-// The command that runs a job and crashes at this record. With no point, it leaves that option out.
-fn crash_command(
-  record: Int,
-  point: crash.Point? = none,
-  job: Str = "job",
-  log: Str = "log",
-) -> Text {
-  command = "run {job} --log {log} --crash-at {record}"
-  if point is some(chosen) { "{command} --crash-point {chosen.name}" } else { command }
-}
-
-// Runs that command, checks that it gets as far as its crash, and returns what it printed.
-fn log_until(record: Int, point: crash.Point? = none, job: Str = "job", log: Str = "log") -> Text {
-  crashed = run_command(crash_command(record, point, job, log))
-  expect crashed.exit_code == 3
-  crashed.stdout
-}
-
-// No command in these tests makes this many.
-const max_file_operations = 200
-
-// Runs the test once for each file operation of `paused`, which waits just before that one while
-// `meanwhile` runs. That's given the operation's number, from 1. The second result is none in the
-// runs where `paused` ended first.
-fn at_each_file_operation<A, B>(
-  paused: concurrent fn() -> A,
-  meanwhile: concurrent fn(Int) -> B,
-) -> (A, B?) {
-  operation = each(1..=max_file_operations)
-  results = sim.pause_at_file_operation(operation, 1m, paused, _ => meanwhile(operation))
-  if operation == max_file_operations { expect results.1 is none }  // So none was left out.
-  results
 }
 
 test "a run prints the report, and the log alone rebuilds it" with scenarios {
@@ -178,26 +127,6 @@ test "a run whose reader has gone stops, and can be carried on" with scenarios {
     expect process.wait_for_exit(1m) == 1
     expect run_command("run job --log log") == CommandResult { stdout: bracket_report }
   })
-}
-
-// Crashes a first run of the job, whose report is `whole`, and then replays it and carries it on.
-fn check_crash(whole: Str, record: Int, point: crash.Point) {
-  confirmed = if point is :after { record } else { record - 1 }
-
-  // The disk still takes what a dead recorder had written.
-  surviving = if point is :unsynced { record } else { confirmed }
-  expect run_command(crash_command(record, point)) == CommandResult {
-    exit_code: 3,
-    stdout: first_rows(whole, confirmed),
-    stderr: new_log_notice + "knobrec: injected a crash {point.description} record {record}\n",
-  }
-
-  expect run_command("report --log log") == CommandResult { stdout: cut_report(whole, surviving) }
-
-  resumed = run_command("run job --log log")
-  expect resumed.exit_code == 0 and resumed.stdout == whole
-  expect resumed.stderr.contains("flight.torn") == (point is :torn)
-  expect run_command("report --log log") == CommandResult { stdout: whole }
 }
 
 test "after a crash at any point, replay matches the report without one" with scenarios {
@@ -423,15 +352,6 @@ test "damage inside the log is reported, and not replayed as other feeds" with s
   })
 }
 
-// Leaves six records in the log, and returns the paths of the file that has them and of the spare.
-// Recovering from a torn record moves the records from one to the other.
-fn log_six_records(is_recovered: Bool) -> (Text, Text) {
-  if is_recovered { _ = log_until(4, :torn) }
-
-  _ = log_until(6)
-  if is_recovered { ("log/flight.1", "log/flight.0") } else { ("log/flight.0", "log/flight.1") }
-}
-
 test "a log that has lost its spare file still gives every record" with scenarios {
   is_recovered = each(false, true)
   with_tool(() => {
@@ -463,24 +383,6 @@ test "a log that has lost the file with its records is damaged, and isn't begun 
     expect run_command("report --log log")
       == CommandResult { stdout: cut_report(bracket_report, 6) }
   })
-}
-
-// Each offset is in the file's heading or in a record that others follow.
-type Offset = Int where 0 <= it < 190
-
-type HeadingSize = Int where 0 <= it < 14
-
-type Damage = changed_byte(Offset) | cut_heading(HeadingSize) | written_over(Text)
-
-fn inflict(damage: Damage, path: Str) {
-  var contents = log_file(path)
-  match damage {
-    :changed_byte(at) => contents[at] ^= 0x55
-    :cut_heading(size) => contents.truncate(size)
-    :written_over(text) => contents = concat(["not a log: ", text])
-  }
-
-  write_file(path, contents)
 }
 
 test "each command says the same few words of any damage" (damage: Damage, is_recovered: Bool)
@@ -606,14 +508,6 @@ test "with no room for a record, a run prints only the rows before it" with scen
   })
 }
 
-// Checks that a run is refused with this message, and that it changes and adds no file.
-fn check_refused(command: Str, message: Str) {
-  before = files_in("log")
-  expect not before.is_empty()
-  expect run_command(command) == failure(message)
-  expect files_in("log") == before
-}
-
 test "a different job leaves a torn log as it is" with scenarios {
   with_tool(() => {
     _ = log_until(7, :torn)
@@ -641,10 +535,6 @@ test "a run that's refused for another log's spare keeps its own job's records" 
     expect run_command("report --log log") == CommandResult { stdout: bracket_report }
   })
 }
-
-const new_log_heading = "\n2184213496 1 \n"
-
-const new_spare: Text = "\n{"-".repeat(62)}\n"
 
 type Reason = different_job | crash_is_logged | damaged(Damage) | lost_records
 
@@ -708,13 +598,6 @@ test "a run that's refused changes nothing, whenever another run tears the log" 
   })
 }
 
-// Checks that `report` gives these rows and says that the log has lost its end, and `run` is
-// refused.
-fn check_lost_end(rows: Str) {
-  expect run_command("report --log log") == CommandResult { exit_code: 1, stdout: rows + lost_end }
-  check_refused("run job --log log", "the log in log has lost its end")
-}
-
 // How the end of a file is lost.
 type Erasure = cut | zeroed | overwritten(u8)
 
@@ -750,10 +633,6 @@ test "a log that was begun before records were counted has lost nothing" with sc
     expect run_command("report --log log") == CommandResult { stdout: "The log has no records.\n" }
     expect run_command("run job --log log") == CommandResult { stdout: bracket_report }
   })
-}
-
-fn copy_log_files(from: Str, to: Str) {
-  for name in ["flight.0", "flight.1"] { write_file("{to}/{name}", log_file("{from}/{name}")) }
 }
 
 // Returns the report from the log's two files alone, which is all that an older log has.
@@ -817,12 +696,6 @@ test "a loss of any size is noticed after a job's end, and of over 100 records b
       expect report == as_crash
     }
   })
-}
-
-// Leaves the log with just this many of the job's records, as a copy that broke off would.
-fn cut_log_to(surviving: Int) {
-  _ = log_until(surviving + 1, :before, log: "short")
-  copy_log_files(from: "short", to: "log")
 }
 
 test "the loss of 101 confirmed records is noticed, wherever the run crashed" with scenarios {
@@ -997,12 +870,6 @@ fn begin_counted_job() -> Text {
   run_command("run job --log whole").stdout
 }
 
-// Checks that this is the report of a log that a crash left, and has at least the printed rows.
-fn check_no_alarm(report: CommandResult, whole: Str, printed: Str) {
-  expect report == CommandResult { stdout: cut_report(whole, row_count(report.stdout)) }
-  expect report.stdout.starts_with(printed)
-}
-
 test "whatever fails as records are counted, there's no false alarm and a loss is noticed"
     with scenarios {
   is_carried_on = each(false, true)
@@ -1153,18 +1020,6 @@ test "a log from before there was time still reads and carries on" with scenario
       == CommandResult { stdout: cut_report(bracket_report, 8) }
     expect run_command("run job --log log") == CommandResult { stdout: bracket_report }
   })
-}
-
-fn log_timed_job() {
-  write_file("job", timed_job)
-  expect run_command("run job --log log").stdout == timed_report
-}
-
-// Checks what `blocks` gives with these options, and that it changes and adds no file.
-fn check_blocks(options: Str, expected: CommandResult) {
-  before = files_in("log")
-  expect run_command("blocks --log log {options}") == expected
-  expect files_in("log") == before
 }
 
 test "blocks prints a line for each block start, from the log alone" with scenarios {
@@ -1393,11 +1248,6 @@ test "a turn in a locked block isn't forgotten, through a crash at any point" wi
     write_file("job", holes_job)
     check_crash(holes_report, record, point)
   })
-}
-
-fn tear_holes_job() {
-  write_file("job", holes_job)
-  expect log_until(13, :torn) == first_rows(holes_report, 12)
 }
 
 test "a job that locks or unlocks a logged block is a different job" with scenarios {
