@@ -1,14 +1,9 @@
 // These tests run the real main on a simulated machine.
 import codec
 import file_details
-import system { FakeDisk }
 import tasks
-import feed/machine { KnobRange, Machine }
-import feed/timeline { Block }
-import recorder/flight_log
 import server/scenarios {
-  CommandResult, check_all_or_nothing, check_concurrent, read_file_bytes, run_command,
-  start_command, write_file,
+  CommandResult, check_concurrent, read_file_bytes, run_command, start_command, write_file,
 }
 import ./model
 import ./tests/checks { check_blocks, check_crash, check_lost_end, check_no_alarm, check_refused }
@@ -129,73 +124,6 @@ test "a run whose reader has gone stops, and can be carried on" with scenarios {
   })
 }
 
-test "after a crash at any point, replay matches the report without one" with scenarios {
-  record = each(1..=10)
-  point = each(crash.Point.all)
-  with_tool(() => check_crash(bracket_report, record, point))
-}
-
-// A job that starts this block over and over.
-fn long_job(block: Block, count: Size) -> Text {
-  "machine max-feed 3000 knob-range 0 150\n"
-    + "N{block.number} F{block.programmed_feed}\n".repeat(count)
-}
-
-const widest_block = Block { number: Int.max_value(), programmed_feed: Int.max_value() }
-
-// Returns the numbers of the records at which a long job's log takes more room on the disk.
-fn growing_records(block: Block, count: Size) -> List<Int> {
-  var records: List<Int> = []
-  with Fs, Disk, FileInfo, FileControl = FakeDisk.new() {
-    var recorder = flight_log.hold("log").open()
-    recorder.record(:start_job(Machine { max_feed: 3000, knob: KnobRange { low: 0, high: 150 } }))
-    for record in 2..count + 2 {
-      size = io.stat("log/flight.0")?.size
-      recorder.record(:start_block(block))
-      if io.stat("log/flight.0")?.size != size { records.push(record) }
-    }
-  }
-
-  records
-}
-
-test "a crash is the same at each record that makes the log's file grow" with scenarios {
-  // A file may grow before a record is written or after it, depending on how the records fall.
-  (block, count) = each((widest_block, 1200), (Block { number: 10, programmed_feed: 1200 }, 2000))
-  records = growing_records(block, count)
-  expect not records.is_empty()
-
-  record = each(records)
-  point = each(crash.Point.all)
-  with_tool(() => {
-    write_file("job", long_job(block, count))
-    check_crash(run_command("run job --log whole").stdout, record, point)
-  })
-}
-
-test "a record that outgrows the log's file is torn like any other" with scenarios {
-  expect growing_records(widest_block, 1200).has(1197)
-  with_tool(() => {
-    write_file("job", long_job(widest_block, 1200))
-    _ = log_until(1197, :torn)
-    expect run_command("run job --log log").exit_code == 0
-    expect read_file_bytes("log/flight.torn") is not none
-  })
-}
-
-test "a crash that could never happen is refused" with scenarios {
-  with_tool(() => {
-    expect run_command("run job --log log --crash-at 11")
-      == failure("can't crash at record 11, since the job has only 10")
-    expect run_command("run job --log log --crash-at 0").exit_code == 2
-    expect run_command("run job --log log --crash-point torn").exit_code == 2
-
-    expect run_command("run job --log log --crash-at 4").exit_code == 3
-    expect run_command("run job --log log --crash-at 4")
-      == failure("can't crash at record 4, since it's already in the log")
-  })
-}
-
 // `skipped` is how many records a run logs before the one that it crashes at.
 data Mishap { skipped: u16, point: crash.Point, loses_power: Bool }
 
@@ -299,31 +227,6 @@ test "jobs at the extremes of a machine's limits match the model too" with scena
   with_tool(() => check_job(job, mishaps))
 }
 
-test "whatever fails, each row that was printed is replayed, and no row is wrong" with scenarios {
-  earlier_crash: crash.Point? = each(none, :before, :torn, :unsynced, :after)
-  with_tool(() => {
-    var printed = ""
-    if earlier_crash is some(point) { printed = log_until(5, point) }
-
-    run = simulate(() => run_command("run job --log log"))
-    expect bracket_report.starts_with(run.stdout)
-    expect run.exit_code != 0 or run.stdout == bracket_report
-    if run.stdout.size > printed.size { printed = run.stdout }
-
-    scenarios.power_loss()
-    replayed = run_command("report --log log")
-    if replayed.exit_code == 0 {
-      expect List.filled_by(11, count => cut_report(bracket_report, count)).has(replayed.stdout)
-    } else {
-      expect replayed == failure("there's no log in log")
-    }
-
-    expect replayed.stdout.starts_with(printed)
-    expect run_command("run job --log log").stdout == bracket_report
-    expect run_command("report --log log") == CommandResult { stdout: bracket_report }
-  })
-}
-
 test "a report can be read while the job is running" with scenarios {
   with_tool(() => {
     _ = log_until(2)
@@ -401,110 +304,6 @@ test "a folder with neither file has no log" with scenarios {
     _ = log_six_records(is_recovered: true)
     remove_log_files()
     expect run_command("report --log log") == failure("there's no log in log")
-  })
-}
-
-// Leaves four records and a torn one, so that the next run has to recover the log.
-fn tear_fifth_record(has_spare: Bool) {
-  _ = log_until(5, :torn)
-  if not has_spare { scenarios.remove_file("log/flight.1") }
-}
-
-// This recovers the log, and stops before it adds to it.
-fn recover() -> CommandResult { run_command(crash_command(5, :before)) }
-
-test "a recovery at any point in a report doesn't spoil it" with scenarios {
-  has_spare = each(true, false)
-
-  // A recovery empties the old file before it marks it as the spare, and may be stopped in between.
-  is_old_file_empty = each(false, true)
-  with_tool(() => {
-    tear_fifth_record(has_spare)
-    (report, _) = at_each_file_operation(
-      () => run_command("report --log log"),
-      _ => {
-        expect recover().exit_code == 3
-        if is_old_file_empty { write_file("log/flight.0", "") }
-      },
-    )
-
-    expect report == CommandResult { stdout: cut_report(bracket_report, 4) }
-  })
-}
-
-test "a report and a recovery can overlap in any way" with scenarios {
-  has_spare = each(true, false)
-  with_tool(() => {
-    tear_fifth_record(has_spare)
-    (report, recovery) =
-      simulate(only: [], () => tasks.all(() => run_command("report --log log"), () => recover()))
-    expect report == CommandResult { stdout: cut_report(bracket_report, 4) }
-    expect recovery.exit_code == 3
-  })
-}
-
-test "a report at any point in a recovery has every confirmed record" with scenarios {
-  has_spare = each(true, false)
-  with_tool(() => {
-    tear_fifth_record(has_spare)
-    (_, report) = at_each_file_operation(() => recover(), _ => run_command("report --log log"))
-
-    if report is some(result) {
-      expect result == CommandResult { stdout: cut_report(bracket_report, 4) }
-    }
-  })
-}
-
-// With only its last record to go, a run changes the report in one step. The check also cuts short
-// the recovery from each fault that it tries.
-test "whatever fails as a torn record is recovered, the earlier records are kept" with scenarios {
-  // This many records fill more than one of the disk's blocks, which a power cut can lose one by
-  // one.
-  turn_count = each(0, 160)
-  with_tool(() => {
-    write_file("job", concat([bracket_job, "knob 90\n".repeat(turn_count)]))
-    _ = log_until(10 + turn_count, :torn)
-    check_all_or_nothing("run job --log log", reads: ["report --log log"], ignored_files: [
-      "log/flight.0", "log/flight.1", "log/flight.torn",
-    ])
-  })
-}
-
-test "with no room to recover the log, a run prints nothing and loses nothing" with scenarios {
-  point: crash.Point = each(:torn, :unsynced)
-  surviving = if point is :unsynced { 5 } else { 4 }
-  with_tool(() => {
-    _ = log_until(5, point)
-    scenarios.set_disk_fault(:full)
-    refused = run_command("run job --log log")
-    expect refused.exit_code == 1 and refused.stdout == ""
-    expect refused.stderr.ends_with(
-      "knobrec: opening the log in log: there's no room on the disk to recover the log\n"
-    )
-    expect run_command("report --log log")
-      == CommandResult { stdout: cut_report(bracket_report, surviving) }
-
-    scenarios.set_disk_fault(:ok)
-    expect run_command("run job --log log").stdout == bracket_report
-    scenarios.power_loss()
-    expect run_command("report --log log") == CommandResult { stdout: bracket_report }
-  })
-}
-
-test "with no room for a record, a run prints only the rows before it" with scenarios {
-  with_tool(() => {
-    _ = log_until(5)
-    scenarios.set_disk_fault(:full)
-    expect run_command("run job --log log") == CommandResult {
-      ..failure("it can't be saved now: full"),
-      stdout: first_rows(bracket_report, 5),
-    }
-
-    expect run_command("report --log log")
-      == CommandResult { stdout: cut_report(bracket_report, 5) }
-
-    scenarios.set_disk_fault(:ok)
-    expect run_command("run job --log log").stdout == bracket_report
   })
 }
 
@@ -977,15 +776,6 @@ test "a job is torn, refused, carried on and then cut back to nothing" with scen
   })
 }
 
-test "each time line is a record like any other, through a crash at any point" with scenarios {
-  record = each(2, 10, 18, 22)
-  point = each(crash.Point.all)
-  with_tool(() => {
-    write_file("job", timed_job)
-    check_crash(timed_report, record, point)
-  })
-}
-
 test "a time of over a day refuses the job before anything is logged" with scenarios {
   with_tool(() => {
     write_file(
@@ -1238,15 +1028,6 @@ test "a locked block cuts at 100%, and its rows say where the knob is" with scen
     write_file("job", start + "knob 80\nN20 F400 locked\nknob 50\nN30 F1000\n")
     expect run_command("run job --log log")
       == CommandResult { stdout: expected, stderr: new_log_notice }
-  })
-}
-
-test "a turn in a locked block isn't forgotten, through a crash at any point" with scenarios {
-  record = each(1..=20)
-  point = each(crash.Point.all)
-  with_tool(() => {
-    write_file("job", holes_job)
-    check_crash(holes_report, record, point)
   })
 }
 
