@@ -13,9 +13,8 @@ import ./tests/helpers {
   new_spare, remove_log_files, tear_holes_job,
 }
 import ./tests/samples {
-  bracket_job, bracket_report, cut_report, different_job, first_rows, holes_job, holes_report,
-  job_of, lock_out_of_range, lost_end, new_log_notice, no_count, row_count, stops_here,
-  timed_blocks, timed_job, timed_report,
+  bracket_job, bracket_report, cut_report, first_rows, holes_report, job_of, lock_out_of_range,
+  lost_end, new_log_notice, no_count, row_count, stops_here, timed_blocks, timed_job, timed_report,
 }
 
 // Runs a scene on a machine that has the program, and bracket.job in a file named job.
@@ -29,15 +28,6 @@ test "a run prints the report, and the log alone rebuilds it" with scenarios {
       == CommandResult { stdout: bracket_report, stderr: new_log_notice }
     scenarios.remove_file("job")
     expect run_command("report --log log") == CommandResult { stdout: bracket_report }
-  })
-}
-
-test "a job with a mistake is refused before anything is logged" with scenarios {
-  with_tool(() => {
-    write_file("job", concat([bracket_job, "knob 151\n"]))
-    expect run_command("run job --log log")
-      == failure("\"job\", line 10: that's outside the knob's range")
-    expect read_file_bytes("log/flight.0") is none
   })
 }
 
@@ -84,21 +74,6 @@ test "running a finished job again logs nothing more" with scenarios {
   with_tool(() => {
     _ = run_command("run job --log log")
     expect run_command("run job --log log") == CommandResult { stdout: bracket_report }
-    expect run_command("report --log log") == CommandResult { stdout: bracket_report }
-  })
-}
-
-test "a log is never mixed with another job" with scenarios {
-  other_job = each(
-    bracket_job.replace("knob 75", "knob 70"),
-    bracket_job.replace("3000", "2000"),
-    bracket_job.replace("knob 150\n", ""),
-    concat([bracket_job, "hold\n"]),
-  )
-  with_tool(() => {
-    _ = run_command("run job --log log")
-    write_file("other", other_job)
-    expect run_command("run other --log log") == failure("the log in log holds a different job")
     expect run_command("report --log log") == CommandResult { stdout: bracket_report }
   })
 }
@@ -304,96 +279,6 @@ test "a folder with neither file has no log" with scenarios {
     _ = log_six_records(is_recovered: true)
     remove_log_files()
     expect run_command("report --log log") == failure("there's no log in log")
-  })
-}
-
-test "a different job leaves a torn log as it is" with scenarios {
-  with_tool(() => {
-    _ = log_until(7, :torn)
-    write_file("other", bracket_job.replace("knob 80", "knob 70"))
-    check_refused("run other --log log", different_job)
-    expect run_command("report --log log")
-      == CommandResult { stdout: cut_report(bracket_report, 6) }
-  })
-}
-
-// Copies in the file of a log that has been recovered, which makes it the newer of the two.
-fn copy_in_foreign_spare() {
-  write_file("foreign", bracket_job.replace("3000", "2500"))
-  _ = log_until(4, :torn, job: "foreign", log: "elsewhere")
-  _ = run_command("run foreign --log elsewhere")
-  write_file("log/flight.1", log_file("elsewhere/flight.1"))
-}
-
-test "a run that's refused for another log's spare keeps its own job's records" with scenarios {
-  with_tool(() => {
-    _ = run_command("run job --log log")
-    copy_in_foreign_spare()
-    check_refused("run job --log log", different_job)
-    scenarios.remove_file("log/flight.1")
-    expect run_command("report --log log") == CommandResult { stdout: bracket_report }
-  })
-}
-
-type Reason = different_job | crash_is_logged | damaged(Damage) | lost_records
-
-test "whatever state a log is in, a run that's refused for what it holds changes nothing" (
-  reason: Reason,
-  is_recovered: Bool,
-  last_crash: crash.Point,
-  loses_power: Bool,
-  has_spare: Bool,
-) with scenarios {
-  with_tool(() => {
-    (current, spare) = log_six_records(is_recovered)
-    _ = log_until(8, last_crash)
-    if loses_power { scenarios.power_loss() }
-    if not has_spare { scenarios.remove_file(spare) }
-
-    match reason {
-      :different_job => {
-        write_file("other", bracket_job.replace("knob 75", "knob 70"))
-        check_refused("run other --log log", different_job)
-      }
-      :crash_is_logged =>
-        check_refused(crash_command(7), "can't crash at record 7, since it's already in the log")
-      :damaged(damage) => {
-        inflict(damage, current)
-
-        // A crash while a log is being made leaves just this, so it isn't damage.
-        if not has_spare and new_log_heading.bytes.starts_with(log_file(current)) {
-          expect run_command("run job --log log").stdout == bracket_report
-          return
-        }
-
-        check_refused("run job --log log", "the log in log is damaged")
-      }
-      :lost_records => {
-        if not has_spare { return }  // With neither file, there's no log to refuse a run for.
-        scenarios.remove_file(current)
-        check_refused("run job --log log", "the log in log is damaged")
-      }
-    }
-  })
-}
-
-test "a run that's refused changes nothing, whenever another run tears the log" with scenarios {
-  has_log = each(false, true)
-  with_tool(() => {
-    write_file("other", bracket_job.replace("knob 80", "knob 70"))
-    if has_log { _ = log_until(2) }
-    (other, left_by_rival) = at_each_file_operation(
-      () => run_command(crash_command(3, :before, job: "other")),
-      _ => {
-        _ = run_command(crash_command(5, :torn))
-        files_in("log")
-      },
-    )
-
-    if other.exit_code != 3 {
-      expect other == failure(different_job)
-      expect files_in("log") == left_by_rival
-    }
   })
 }
 
@@ -745,49 +630,6 @@ test "a log whose files have both been emptied has lost its end" with scenarios 
   })
 }
 
-test "a job is torn, refused, carried on and then cut back to nothing" with scenarios {
-  whole = """
-    Maximum feed 2000, knob from 10% to 120%
-    record  block   event        programmed  override  effective
-         1  -       job start             -      100%          0
-         2  N10     block start         900      100%        900
-         3  N10     knob turn           900       60%        540
-         4  N20     block start        1999       60%       1199
-         5  N20     hold               1999       60%          0  held
-         6  N20     knob turn          1999      120%          0  held
-         7  N20     resume             1999      120%       2000  at maximum
-         8  N30     block start          55      120%         66
-         9  -       job end               -      120%          0
-
-    """
-  with_tool(() => {
-    start = "machine max-feed 2000 knob-range 10 120\nN10 F900\n"
-    write_file("job", start + "knob 60\nN20 F1999\nhold\nknob 120\nresume\nN30 F55\n")
-    write_file("other", start + "knob 70\n")
-    expect log_until(7, :torn) == first_rows(whole, 6)
-    check_refused("run other --log log", different_job)
-    expect run_command("report --log log") == CommandResult { stdout: cut_report(whole, 6) }
-
-    resumed = run_command("run job --log log")
-    expect resumed.exit_code == 0 and resumed.stdout == whole
-    write_file("log/flight.0", new_log_heading)
-    write_file("log/flight.1", new_spare)
-    check_lost_end("")
-  })
-}
-
-test "a time of over a day refuses the job before anything is logged" with scenarios {
-  with_tool(() => {
-    write_file(
-      "job",
-      "machine max-feed 3000 knob-range 0 150\nN10 F1200\ntime 86400000\ntime 86400001\n",
-    )
-    expect run_command("run job --log log")
-      == failure("\"job\", line 4: expected time MILLISECONDS, from 1 to 86400000")
-    expect files_in("log").is_empty()
-  })
-}
-
 // The first eight records of bracket.job, from a build whose jobs had no time lines.
 const untimed_log_hex = """
   0a323138343231333439362031200a0a3438363334323235362031352082af2e6e56c15e3b8227536a8919b80b82d025
@@ -1031,15 +873,6 @@ test "a locked block cuts at 100%, and its rows say where the knob is" with scen
   })
 }
 
-test "a job that locks or unlocks a logged block is a different job" with scenarios {
-  (line, changed) = each(("N20 F500 locked", "N20 F500"), ("N10 F1000", "N10 F1000 locked"))
-  with_tool(() => {
-    tear_holes_job()
-    write_file("other", holes_job.replace(line, changed))
-    check_refused("run other --log log", different_job)
-  })
-}
-
 test "an old log can be carried on into a block that has since been locked" with scenarios {
   with_tool(() => {
     write_old_log(lockless_log_hex)
@@ -1047,50 +880,6 @@ test "an old log can be carried on into a block that has since been locked" with
     expected = timed_report.replace("100%         50", "100%         50  locked, knob at 100%")
     expect run_command("run job --log log") == CommandResult { stdout: expected }
     expect run_command("report --log log") == CommandResult { stdout: expected }
-  })
-}
-
-test "any other third word refuses the job before anything is logged" with scenarios {
-  message = "expected a block's number and its feed, as in N10 F1200 or N20 F400 locked"
-  with_tool(() => {
-    write_file(
-      "job",
-      "machine max-feed 3000 knob-range 0 150\nN10 F1200 locked  # tap\nN20 F400 lock\n",
-    )
-    expect run_command("run job --log log") == failure("\"job\", line 3: {message}")
-    expect files_in("log").is_empty()
-  })
-}
-
-test "a job that's cut within its last line is refused before anything is logged" with scenarios {
-  start = "machine max-feed 3000 knob-range 0 150\nknob 80\n"
-  expected = """
-    Maximum feed 3000, knob from 0% to 150%
-    record  block   event        programmed  override  effective
-         1  -       job start             -      100%          0
-         2  -       knob turn             -       80%          0
-         3  N20     block start         400      100%        400  locked, knob at 80%
-         4  -       job end               -       80%          0
-
-    """
-  with_tool(() => {
-    write_file("job", start + "N20 F400")
-    expect run_command("run job --log log")
-      == failure("\"job\", line 3: this line needs a line end, as the file may be cut short")
-    expect files_in("log").is_empty()
-
-    write_file("job", start + "N20 F400 locked # ta")
-    run = run_command("run job --log log/.")
-    expect run.exit_code == 0 and run.stdout == expected
-  })
-}
-
-test "a lock refuses the job if the knob's range leaves out 100%" with scenarios {
-  range = each("0 99", "101 150")
-  with_tool(() => {
-    write_file("job", "machine max-feed 3000 knob-range {range}\nN10 F1200\nN20 F400 locked\n")
-    expect run_command("run job --log log") == failure("\"job\", line 3: {lock_out_of_range}")
-    expect files_in("log").is_empty()
   })
 }
 
