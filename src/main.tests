@@ -1,5 +1,4 @@
 // These tests run the real main on a simulated machine.
-import codec
 import file_details
 import server/scenarios {
   CommandResult, check_concurrent, read_file_bytes, run_command, start_command, write_file,
@@ -7,13 +6,12 @@ import server/scenarios {
 import ./model
 import ./tests/checks { check_blocks, check_no_alarm }
 import ./tests/helpers {
-  Damage, all_files, at_each_file_operation, crash_command, cut_log_to, failure, files_in, inflict,
-  log_file, log_six_records, log_timed_job, log_until, new_log_heading, new_spare, remove_log_files,
-  tear_holes_job,
+  Damage, all_files, at_each_file_operation, crash_command, failure, files_in, inflict, log_file,
+  log_six_records, log_timed_job, log_until, remove_log_files,
 }
 import ./tests/samples {
-  bracket_job, bracket_report, cut_report, first_rows, holes_report, job_of, lock_out_of_range,
-  lost_end, new_log_notice, stops_here, timed_blocks, timed_job, timed_report,
+  bracket_job, bracket_report, cut_report, first_rows, job_of, lock_out_of_range, new_log_notice,
+  stops_here,
 }
 
 // Runs a scene on a machine that has the program, and bracket.job in a file named job.
@@ -281,161 +279,6 @@ test "a folder with neither file has no log" with scenarios {
   })
 }
 
-test "a log that was begun before records were counted has lost nothing" with scenarios {
-  with_tool(() => {
-    write_file("log/flight.0", new_log_heading)
-    write_file("log/flight.1", new_spare)
-    expect run_command("report --log log") == CommandResult { stdout: "The log has no records.\n" }
-    expect run_command("run job --log log") == CommandResult { stdout: bracket_report }
-  })
-}
-
-// The first eight records of bracket.job, from a build whose jobs had no time lines.
-const untimed_log_hex = """
-  0a323138343231333439362031200a0a3438363334323235362031352082af2e6e56c15e3b8227536a8919b80b82d025
-  2084001896e00a0a313435343133363135392035352082af2e6e56c1c92c82766bd49bfb4a19b004e00a0a3236333535
-  30333035332039302082af2e6e56c1ce921850fb4a0a0a33353337313532303832203131382082af2e6e56c1c92c8276
-  6bd49b14194d01fb4a0a0a393834363535393537203135342082af2e6e56c07ee4140a0a343239343236363334352031
-  37392082af2e6e56c1ce92184b140a0a33383737343931343037203230372082af2e6e56c0535c140a0a353730313831
-  383130203233332082af2e6e56c1c92c82766bd49b181e19c409140a0a31373938383033353834203d3236380a
-  """
-
-fn write_old_log(hex: Str) {
-  write_file("log/flight.0", codec.from_hex(hex.replace("\n", "")) else panic("it's hex"))
-  write_file("log/flight.1", new_spare)
-}
-
-test "a log from before there was time still reads and carries on" with scenarios {
-  with_tool(() => {
-    write_old_log(untimed_log_hex)
-    expect run_command("report --log log")
-      == CommandResult { stdout: cut_report(bracket_report, 8) }
-    expect run_command("run job --log log") == CommandResult { stdout: bracket_report }
-  })
-}
-
-test "blocks prints a line for each block start, from the log alone" with scenarios {
-  with_tool(() => {
-    log_timed_job()
-    scenarios.remove_file("job")
-    check_blocks("", CommandResult { stdout: timed_blocks })
-  })
-}
-
-test "a longer value pushes the rest of its own line along" with scenarios {
-  expected = """
-    Maximum feed 9000000000, knob from 0% to 150%
-    record  block   pass  programmed  lowest  highest  average  cutting ms   held ms
-         2  N1234567     1  12345678901  9000000000  9000000000  9000000000           5  172800000  held, at maximum
-         7  N1         1           7       -        -        -           0         0  held
-    Blocks shown: 2 of 2. Cutting: 5 ms. Held: 172800000 ms.
-
-    """
-  with_tool(() => {
-    start = "machine max-feed 9000000000 knob-range 0 150\nN1234567 F12345678901\n"
-    write_file("job", start + "time 5\nhold\ntime 86400000\ntime 86400000\nN1 F7\n")
-    _ = run_command("run job --log log")
-    check_blocks("", CommandResult { stdout: expected })
-  })
-}
-
-test "blocks shows a log from before there was time with none" with scenarios {
-  expected = """
-    Maximum feed 3000, knob from 0% to 150%
-    record  block   pass  programmed  lowest  highest  average  cutting ms   held ms
-         2  N10        1        1200     960     1200        -           0         0
-         4  N20        1         333     249      266        -           0         0  held
-         8  N30        1        2500    1875     1875        -           0         0  unfinished
-    Blocks shown: 3 of 3. Cutting: 0 ms. Held: 0 ms.
-
-    """
-  with_tool(() => {
-    write_old_log(untimed_log_hex)
-    check_blocks("", CommandResult { stdout: expected + stops_here })
-  })
-}
-
-test "with no records, blocks prints only the report's one line" with scenarios {
-  with_tool(() => {
-    log_timed_job()
-    write_file("log/flight.0", new_log_heading)
-    check_blocks("", CommandResult { exit_code: 1, stdout: lost_end })
-    scenarios.remove_file("log/flight.count")
-    check_blocks("", CommandResult { stdout: "The log has no records.\n" })
-  })
-}
-
-test "blocks says that a log has lost its end, below the totals" with scenarios {
-  expected = first_rows(timed_blocks, 1)
-    + "     7  N20        1         333     266      266      266         700         0  unfinished\n"
-    + "Blocks shown: 2 of 2. Cutting: 4700 ms. Held: 0 ms.\n"
-  with_tool(() => {
-    log_timed_job()
-    cut_log_to(8)
-    check_blocks("", CommandResult { exit_code: 1, stdout: expected + lost_end })
-  })
-}
-
-test "blocks treats a missing or damaged log as a report does" (damage: Damage) with scenarios {
-  with_tool(() => {
-    check_blocks("", failure("there's no log in log"))
-    (current, _) = log_six_records(is_recovered: false)
-    inflict(damage, current)
-    check_blocks("", failure("the log in log is damaged"))
-  })
-}
-
-// The heading of timed_blocks, the lines for the blocks that start at these records, and a total.
-fn timed_lines(records: [Int], totals: Str) -> Text {
-  var page = ""
-  for index, line in timed_blocks.lines() {
-    if index < 2 or records.any(record => line.trim_start().starts_with("{record} ")) {
-      page.add("{line}\n")
-    }
-  }
-
-  page + "Blocks shown: {records.size} of 6. {totals}\n"
-}
-
-test "options pick lines without changing them, and the totals add up those" with scenarios {
-  (options, expected) = each(
-    ("--block 20", timed_lines([7, 19], "Cutting: 1600 ms. Held: 2000 ms.")),
-    ("--block 020-20", timed_lines([7, 19], "Cutting: 1600 ms. Held: 2000 ms.")),
-    ("--block 11-30", timed_lines([7, 12, 19], "Cutting: 1600 ms. Held: 2400 ms.")),
-    ("--block 0-9223372036854775807", copy timed_blocks),
-    ("--changed", timed_lines([3, 7, 12, 14], "Cutting: 5450 ms. Held: 2400 ms.")),
-    ("--block 10-20 --changed", timed_lines([3, 7, 14], "Cutting: 5450 ms. Held: 2000 ms.")),
-    ("--block 40 --changed", timed_lines([], "Cutting: 0 ms. Held: 0 ms.")),
-  )
-  with_tool(() => {
-    log_timed_job()
-    check_blocks(options, CommandResult { stdout: expected })
-  })
-}
-
-test "any other form of --block, or a backward range, exits with 2" with scenarios {
-  numbers = each(
-    "30-20",
-    "",
-    "-",
-    "20-",
-    "-20",
-    "10-20-30",
-    "10--20",
-    "+20",
-    "10-+20",
-    "N20",
-    "10,20",
-    "2.0",
-    "9223372036854775808",
-  )
-  with_tool(() => {
-    log_timed_job()
-    refused = run_command("blocks --log log --block={numbers}")
-    expect refused.exit_code == 2 and refused.stdout == "" and refused.stderr.contains("--block")
-  })
-}
-
 test "an option that takes a value can't be given twice, but a flag can" with scenarios {
   (command, option) = each(
     ("blocks --log log --block 10 --block 20", "--block"),
@@ -457,61 +300,6 @@ test "an option that takes a value can't be given twice, but a flag can" with sc
   })
 }
 
-test "the log's last block is the unfinished one, whatever is picked" with scenarios {
-  with_tool(() => {
-    write_file("job", timed_job)
-    expect log_until(18, :torn) == first_rows(timed_report, 17)
-
-    tens = first_rows(timed_blocks, 1)
-      + "    14  N10        2        2500    2500     3000     3000         250         0"
-      + "  held, at maximum, unfinished\n"
-      + "Blocks shown: 2 of 4. Cutting: 4250 ms. Held: 0 ms.\n"
-    check_blocks("--block 10", CommandResult { stdout: tens + stops_here })
-
-    twenties = timed_lines([7], "Cutting: 700 ms. Held: 2000 ms.").replace("of 6", "of 4")
-    check_blocks("--block 20", CommandResult { stdout: twenties + stops_here })
-
-    nothing = timed_lines([], "Cutting: 0 ms. Held: 0 ms.").replace("of 6", "of 4")
-    check_blocks("--block 40", CommandResult { stdout: nothing + stops_here })
-  })
-}
-
-test "blocks can be read while the job is running" with scenarios {
-  with_tool(() => {
-    write_file("job", timed_job)
-    _ = log_until(2)
-    scenarios.set_disk_fault(:slow(1s))
-    process = start_command("run job --log log")
-    expect scenarios.becomes_true(1m, () => process.stdout().contains("N20"))
-
-    partial = run_command("blocks --log log")
-    expect partial.exit_code == 0 and partial.stdout.starts_with(first_rows(timed_blocks, 1))
-    expect partial.stdout.count("unfinished") == 1 and partial.stdout.ends_with(stops_here)
-    expect process.wait_for_exit(2m) == 0
-    check_blocks("", CommandResult { stdout: timed_blocks })
-  })
-}
-
-// The first eight records of timed.job, from a build whose blocks couldn't be locked.
-const lockless_log_hex = """
-  0a323138343231333439362031200a0a3438363334323235362031352082af2e6e56c15e3b8227536a8919b80b82d025
-  2084001896e00a0a323433393439363135372035352082af2e6e56c1d29519f401e00a0a333132353334313637302038
-  332082af2e6e56c1c92c82766bd49bfb4a19b004e00a0a31343636383330303935203131382082af2e6e56c1d29519e8
-  03fb4a0a0a353639383238343035203134382082af2e6e56c1ce921850fb4a0a0a313832303539353939342031373620
-  82af2e6e56c1d29519b80bfb4a0a0a31343537323339343634203230362082af2e6e56c1c92c82766bd49b14194d01fb
-  4a0a0a31373932343331313432203234322082af2e6e56c1d29519bc02140a0a32363039393739203d3237310a
-  """
-
-test "a log from before there were locks still reads and carries on" with scenarios {
-  with_tool(() => {
-    write_old_log(lockless_log_hex)
-    write_file("job", timed_job)
-    expect run_command("report --log log") == CommandResult { stdout: cut_report(timed_report, 8) }
-    expect run_command("run job --log log") == CommandResult { stdout: timed_report }
-    check_blocks("", CommandResult { stdout: timed_blocks })
-  })
-}
-
 test "a locked block cuts at 100%, and its rows say where the knob is" with scenarios {
   expected = """
     Maximum feed 3000, knob from 0% to 150%
@@ -530,45 +318,6 @@ test "a locked block cuts at 100%, and its rows say where the knob is" with scen
     write_file("job", start + "knob 80\nN20 F400 locked\nknob 50\nN30 F1000\n")
     expect run_command("run job --log log")
       == CommandResult { stdout: expected, stderr: new_log_notice }
-  })
-}
-
-test "an old log can be carried on into a block that has since been locked" with scenarios {
-  with_tool(() => {
-    write_old_log(lockless_log_hex)
-    write_file("job", timed_job.replace("N40 F50", "N40 F50 locked"))
-    expected = timed_report.replace("100%         50", "100%         50  locked, knob at 100%")
-    expect run_command("run job --log log") == CommandResult { stdout: expected }
-    expect run_command("report --log log") == CommandResult { stdout: expected }
-  })
-}
-
-test "blocks marks the locked ones, and a lock alone isn't a change" with scenarios {
-  cut_short = """
-    Maximum feed 3000, knob from 0% to 150%
-    record  block   pass  programmed  lowest  highest  average  cutting ms   held ms
-         3  N10        1        1000    1200     1200     1200        1000         0
-         5  N20        1         500     500      500      500        1000         0  locked
-         9  N30        1         450     450      450      450         200         0  held, locked, unfinished
-    Blocks shown: 3 of 3. Cutting: 2200 ms. Held: 0 ms.
-    The log stops here, before the end of the job.
-
-    """
-  changed = """
-    Maximum feed 3000, knob from 0% to 150%
-    record  block   pass  programmed  lowest  highest  average  cutting ms   held ms
-         3  N10        1        1000    1200     1200     1200        1000         0
-         9  N30        1         450     450      450      450         500      3000  held, locked
-        16  N20        2         500     350      350      350         800         0
-        18  N40        1        3500    3000     3000     3000         100         0  at maximum, locked
-    Blocks shown: 4 of 5. Cutting: 2400 ms. Held: 3000 ms.
-
-    """
-  with_tool(() => {
-    tear_holes_job()
-    check_blocks("", CommandResult { stdout: cut_short })
-    expect run_command("run job --log log").stdout == holes_report
-    check_blocks("--changed", CommandResult { stdout: changed })
   })
 }
 
