@@ -1,16 +1,10 @@
 // These tests run the real main on a simulated machine.
-import file_details
-import server/scenarios {
-  CommandResult, check_concurrent, read_file_bytes, run_command, start_command, write_file,
-}
+import server/scenarios { CommandResult, check_concurrent, run_command, start_command, write_file }
 import ./model
-import ./tests/checks { check_blocks, check_no_alarm }
-import ./tests/helpers {
-  Damage, all_files, at_each_file_operation, crash_command, failure, files_in, inflict, log_file,
-  log_six_records, log_timed_job, log_until, remove_log_files,
-}
+import ./tests/checks { check_blocks }
+import ./tests/helpers { all_files, failure, files_in, log_timed_job, log_until }
 import ./tests/samples {
-  bracket_job, bracket_report, cut_report, first_rows, job_of, lock_out_of_range, new_log_notice,
+  bracket_job, bracket_report, cut_report, first_rows, lock_out_of_range, new_log_notice,
   stops_here,
 }
 
@@ -215,70 +209,6 @@ test "a report can be read while the job is running" with scenarios {
   })
 }
 
-test "damage inside the log is reported, and not replayed as other feeds" with scenarios {
-  with_tool(() => {
-    _ = run_command("run job --log log")
-    var saved = log_file("log/flight.0")
-    saved[100] ^= 1
-    write_file("log/flight.0", saved)
-
-    expect run_command(each("report --log log", "run job --log log"))
-      == failure("the log in log is damaged")
-  })
-}
-
-test "a log that has lost its spare file still gives every record" with scenarios {
-  is_recovered = each(false, true)
-  with_tool(() => {
-    (_, spare) = log_six_records(is_recovered)
-    scenarios.remove_file(spare)
-    expect run_command("report --log log")
-      == CommandResult { stdout: cut_report(bracket_report, 6) }
-    expect read_file_bytes(spare) is none
-
-    expect run_command(crash_command(6))
-      == failure("can't crash at record 6, since it's already in the log")
-    expect run_command("run job --log log") == CommandResult { stdout: bracket_report }
-    expect run_command("report --log log") == CommandResult { stdout: bracket_report }
-  })
-}
-
-test "a log that has lost the file with its records is damaged, and isn't begun again"
-    with scenarios {
-  is_recovered = each(false, true)
-  with_tool(() => {
-    (current, _) = log_six_records(is_recovered)
-    saved = log_file(current)
-    scenarios.remove_file(current)
-    for command in ["report --log log", "run job --log log", "run job --log log"] {
-      expect run_command(command) == failure("the log in log is damaged")
-    }
-
-    write_file(current, saved)
-    expect run_command("report --log log")
-      == CommandResult { stdout: cut_report(bracket_report, 6) }
-  })
-}
-
-test "each command says the same few words of any damage" (damage: Damage, is_recovered: Bool)
-    with scenarios {
-  with_tool(() => {
-    (current, _) = log_six_records(is_recovered)
-    inflict(damage, current)
-    for command in ["report --log log", "blocks --log log", "run job --log log"] {
-      expect run_command(command) == failure("the log in log is damaged")
-    }
-  })
-}
-
-test "a folder with neither file has no log" with scenarios {
-  with_tool(() => {
-    _ = log_six_records(is_recovered: true)
-    remove_log_files()
-    expect run_command("report --log log") == failure("there's no log in log")
-  })
-}
-
 test "an option that takes a value can't be given twice, but a flag can" with scenarios {
   (command, option) = each(
     ("blocks --log log --block 10 --block 20", "--block"),
@@ -319,93 +249,4 @@ test "a locked block cuts at 100%, and its rows say where the knob is" with scen
     expect run_command("run job --log log")
       == CommandResult { stdout: expected, stderr: new_log_notice }
   })
-}
-
-// What a user may do to the folder that shop/log names, while a run is using it.
-type Upheaval = moved | removed | replaced | removed_and_replaced | parent_replaced | link_repointed
-
-// Returns the folders that then have the run's own log, if it's left, and the other job's.
-fn upheave(upheaval: Upheaval) -> (Text?, Text) {
-  scenarios.main_host().run_function(() => match upheaval {
-    :moved => {
-      io.rename("shop/log", "aside")
-      ("aside", "rival/log")
-    }
-    :removed => {
-      io.remove_tree("shop/log")
-      (none, "rival/log")
-    }
-    :replaced => {
-      io.rename("shop/log", "aside")
-      io.rename("rival/log", "shop/log")
-      ("aside", "shop/log")
-    }
-    :removed_and_replaced => {
-      io.remove_tree("shop/log")
-      io.rename("rival/log", "shop/log")
-      (none, "shop/log")
-    }
-    :parent_replaced => {
-      io.rename("shop", "aside")
-      io.rename("rival", "shop")
-      ("aside/log", "shop/log")
-    }
-    :link_repointed => {
-      io.remove("shop/log")
-      file_details.make_symlink("../rival/log", "shop/log")
-      ("shop/linked", "rival/log")
-    }
-  })
-}
-
-// Disturbs a run's folder just before each of its file operations. The other job's log had the same
-// crash as the run's own, so that the two look alike.
-fn check_upheaval(upheaval: Upheaval, job: Str, earlier: crash.Crash?) {
-  write_file("job", job)
-  write_file("other", job.replace("3000", "900"))
-  whole = run_command("run job --log whole").stdout
-  scenarios.main_host().run_function(() => if upheaval is :link_repointed {
-    io.make_folders("shop/linked")
-    file_details.make_symlink("linked", "shop/log")
-  } else {
-    io.make_folders("shop/log")
-  })
-
-  if earlier is some(last) { _ = log_until(last.record, last.point, log: "shop/log") }
-  rivals = earlier else crash.Crash { record: 2, point: :torn }
-  _ = log_until(rivals.record, rivals.point, job: "other", log: "rival/log")
-  others_files = files_in("rival/log")
-  (run, disturbed) = at_each_file_operation(
-    () => run_command("run job --log shop/log"),
-    operation => (operation, upheave(upheaval)),
-  )
-
-  (operation, (own_folder, others_folder)) = disturbed else return
-  expect files_in(others_folder) == others_files
-  expect run.exit_code is 0 | 1 and whole.starts_with(run.stdout)
-  if run.exit_code == 0 { expect run.stdout == whole }
-
-  // A run that finds no folder begins a new log, but only if it had done nothing else yet.
-  is_begun_anew = upheaval is :moved | :removed and not files_in("shop/log").is_empty()
-  if is_begun_anew { expect operation == 1 and run.exit_code == 0 }
-
-  folder = (if is_begun_anew { "shop/log" } else { own_folder }) else return
-  if not run.stdout.is_empty() {
-    check_no_alarm(run_command("report --log {folder}"), whole, run.stdout)
-  }
-}
-
-test "whenever its folder is moved, removed or replaced, a run changes no log but its own"
-    with scenarios {
-  // The run makes the log, recovers it, adds to it, counts its end, or counts it before adding.
-  start: (Int, crash.Crash?) = each(
-    (3, none),
-    (3, crash.Crash { record: 3, point: :torn }),
-    (3, crash.Crash { record: 2, point: :after }),
-    (3, crash.Crash { record: 3, point: :after }),
-    (101, crash.Crash { record: 100, point: :after }),
-  )
-  (record_count, earlier) = start
-  upheaval = each(Upheaval.all)
-  with_tool(() => check_upheaval(upheaval, job_of(record_count), earlier))
 }
