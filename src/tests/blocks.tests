@@ -1,10 +1,10 @@
 // The command `blocks`.
-import server/scenarios { CommandResult, run_command, start_command, write_file }
+import server/scenarios { CommandResult, run_command, write_file }
 import ../main { with_tool }
 import ./checks { check_blocks }
 import ./helpers {
   Damage, cut_log_to, failure, inflict, log_six_records, log_timed_job, log_until, new_log_heading,
-  tear_holes_job,
+  start_slow_run, tear_holes_job,
 }
 import ./samples {
   first_rows, holes_report, lost_end, stops_here, timed_blocks, timed_job, timed_report,
@@ -69,10 +69,7 @@ test "blocks marks the locked ones, and a lock alone isn't a change" with scenar
 test "blocks can be read while the job is running" with scenarios {
   with_tool(() => {
     write_file("job", timed_job)
-    _ = log_until(2)
-    scenarios.set_disk_fault(:slow(1s))
-    process = start_command("run job --log log")
-    expect scenarios.becomes_true(1m, () => process.stdout().contains("N20"))
+    process = start_slow_run()
 
     partial = run_command("blocks --log log")
     expect partial.exit_code == 0 and partial.stdout.starts_with(first_rows(timed_blocks, 1))

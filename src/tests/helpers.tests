@@ -1,7 +1,7 @@
 // What the tests of the commands share, to set up a log and to look at it.
 import sim
 import command/crash
-import server/scenarios { CommandResult, read_file_bytes, run_command, write_file }
+import server/scenarios { CommandResult, read_file_bytes, run_command, start_command, write_file }
 import ./samples { first_rows, holes_job, holes_report, timed_job, timed_report }
 
 // Commands
@@ -31,6 +31,15 @@ pub fn log_until(
   crashed = run_command(crash_command(record, point, job, log))
   expect crashed.exit_code == 3
   crashed.stdout
+}
+
+// Starts a run on a slow disk, and returns while it's still running, once it has reached block 20.
+pub fn start_slow_run() -> scenarios.HostProcess {
+  _ = log_until(2)
+  scenarios.set_disk_fault(:slow(1s))
+  process = start_command("run job --log log")
+  expect scenarios.becomes_true(1m, () => process.stdout().contains("N20"))
+  process
 }
 
 // No command in these tests makes this many.

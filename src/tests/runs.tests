@@ -1,7 +1,7 @@
 // A run that doesn't crash, alone or beside another command.
 import server/scenarios { CommandResult, check_concurrent, run_command, start_command, write_file }
 import ../main { with_tool }
-import ./helpers { failure, log_until }
+import ./helpers { failure, start_slow_run }
 import ./samples { bracket_job, bracket_report, new_log_notice, stops_here }
 
 test "a run prints the report, and the log alone rebuilds it" with scenarios {
@@ -65,10 +65,7 @@ test "two runs at once act as if one ran after the other" with scenarios {
 
 test "a report can be read while the job is running" with scenarios {
   with_tool(() => {
-    _ = log_until(2)
-    scenarios.set_disk_fault(:slow(1s))
-    process = start_command("run job --log log")
-    expect scenarios.becomes_true(1m, () => process.stdout().contains("N20"))
+    process = start_slow_run()
     expect run_command("run job --log log") == failure("the log in log is in use by another run")
 
     printed = process.stdout()
