@@ -7,8 +7,8 @@ import feed/timeline { Block }
 import recorder/flight_log
 import server/scenarios { CommandResult, read_file_bytes, run_command, write_file }
 import ../main { with_tool }
-import ./checks { check_crash }
-import ./helpers { failure, log_until }
+import ./checks { check_blocks, check_crash, check_refused }
+import ./helpers { crash_command, failure, log_until }
 import ./samples {
   bracket_report, cut_report, first_rows, holes_job, holes_report, timed_job, timed_report,
 }
@@ -37,12 +37,66 @@ test "a turn in a locked block isn't forgotten, through a crash at any point" wi
   })
 }
 
+test "a job may be changed beyond its last logged record, and then carried on" with scenarios {
+  whole = """
+    Maximum feed 700, knob from 10% to 80%
+    record  block   event        programmed  override  effective
+         1  -       job start             -       80%          0
+         2  -       resume                -       80%          0
+         3  N20     block start         999       80%        700  at maximum
+         4  N20     300 ms              999       80%        700  at maximum
+         5  N20     hold                999       80%          0  held
+         6  N20     hold                999       80%          0  held
+         7  N20     50 ms               999       80%          0  held
+         8  N20     resume              999       80%        700  at maximum
+         9  N20     knob turn           999       35%        349
+        10  N20     100 ms              999       35%        349
+        11  N20     block start           0       35%          0
+        12  N20     hold                  0       35%          0  held
+        13  N20     7 ms                  0       35%          0  held
+        14  -       job end               -       35%          0  held
+
+    """
+  changed_block = """
+    Maximum feed 700, knob from 10% to 80%
+    record  block   pass  programmed  lowest  highest  average  cutting ms   held ms
+         3  N20        1         999     349      700      612         400        50  held, at maximum
+    Blocks shown: 1 of 2. Cutting: 400 ms. Held: 50 ms.
+
+    """
+  with_tool(() => {
+    write_file(
+      "job",
+      "\u{feff}machine max-feed 700 knob-range 10 80\rresume\rN020 F999  # rough\rtime 300\r"
+        + "hold\rhold\rtime 50\rresume\rknob 10\rtime 100\rN5 F0\r",
+    )
+    crashed = run_command(crash_command(7, :unsynced))
+    expect crashed.exit_code == 3 and crashed.stdout == first_rows(whole, 6)
+    expect crashed.stderr.contains("before syncing")
+    expect run_command("report --log log") == CommandResult { stdout: cut_report(whole, 7) }
+    check_refused(crash_command(7), "can't crash at record 7, since it's already in the log")
+
+    write_file(
+      "job",
+      "machine max-feed 700 knob-range 10 80\r\nresume\r\nN20 F999\r\ntime 300\r\nhold\r\nhold\r\n"
+        + "time 50\r\nresume\r\nknob 35\r\ntime 100\r\nN20 F0\r\nhold\r\ntime 7\r\n",
+    )
+    resumed = run_command("run job --log log")
+    expect resumed.exit_code == 0 and resumed.stdout == whole
+
+    write_file("log/flight.count", "")
+    check_blocks("--block 020 --changed", CommandResult { stdout: changed_block })
+  })
+}
+
 test "a crash that could never happen is refused" with scenarios {
   with_tool(() => {
     expect run_command("run job --log log --crash-at 11")
       == failure("can't crash at record 11, since the job has only 10")
     expect run_command("run job --log log --crash-at 0").exit_code == 2
-    expect run_command("run job --log log --crash-point torn").exit_code == 2
+    no_record = run_command("run job --log log --crash-point torn")
+    expect no_record.exit_code == 2 and no_record.stdout == ""
+    expect no_record.stderr.contains("--crash-point needs --crash-at")
 
     expect run_command("run job --log log --crash-at 4").exit_code == 3
     expect run_command("run job --log log --crash-at 4")

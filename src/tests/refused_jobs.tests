@@ -38,11 +38,12 @@ test "any other third word refuses the job before anything is logged" with scena
 }
 
 test "a lock refuses the job if the knob's range leaves out 100%" with scenarios {
-  range = each("0 99", "101 150")
+  range = each("0 99", "10 80", "101 150")
   with_tool(() => {
     write_file("job", "machine max-feed 3000 knob-range {range}\nN10 F1200\nN20 F400 locked\n")
     expect run_command("run job --log log") == failure("\"job\", line 3: {lock_out_of_range}")
     expect files_in("log").is_empty()
+    expect run_command("report --log log") == failure("there's no log in log")
   })
 }
 
