@@ -30,7 +30,7 @@ pub fn run(job_path: Path, log_folder: Path, planned: Crash?) fails error.Error 
   claim before HeldLog.open(held) {
     (any flight_log.hold(folder, _) returned log { folder == log_folder and identical(log, held) })
       and (any read_job(_) returned job { job.starts_with(held.replayed.history.events) })
-      and held.replayed.history.events.size >= held.replayed.counted
+      and held.replayed.history.events.size >= (held.replayed.count else 0)
       and if planned is some(chosen) { chosen.record > held.replayed.history.events.size }
   }
 
@@ -42,7 +42,9 @@ pub fn run(job_path: Path, log_folder: Path, planned: Crash?) fails error.Error 
   }
 
   held = flight_log.hold(log_folder, first_seen) catch e { fail log_error(log_folder, e) }
-  if held.replayed.has_lost_end() { fail error.other("the log in {log_folder} has lost its end") }
+  if held.replayed.loss() is some(:lost_end) {
+    fail error.other("the log in {log_folder} has lost its end")
+  }
 
   logged = held.replayed.history.events.size
   if logged > job.size or held.replayed.history.events != job[..logged] {
@@ -75,8 +77,11 @@ fn carry_on(edit recorder: Recorder, job: [Event], planned: Crash?) fails error.
 
   // The saved count is never more than 100 records behind a new one, and at the end it has them
   // all.
-  claim before Recorder.record(source, _) { source.history.events.size + 1 - source.counted <= 100 }
-  claim if succeeds { recorder.counted == job.size }
+  claim before Recorder.record(source, _) {
+    source.history.events.size + 1 - (source.synced_count else 0) <= 100
+  }
+
+  claim if succeeds { (recorder.synced_count else 0) == job.size }
   claim never uses files except [Recorder.record, Recorder.save_count]
 
   // Rows are printed in order, each once, and only when the log has confirmed that many records.
@@ -166,8 +171,8 @@ spec fn all_rows(history: Timeline) -> [u8] {
 // A log falls short of its count, or has over 100 records, no job's end and no count.
 spec fn may_lack_records(log: Replayed) -> Bool {
   events = log.history.events
-  events.size < log.counted
-    or (events.size > 100 and events.last() is not some(:end_job) and not log.has_count)
+  events.size < (log.count else 0)
+    or (events.size > 100 and events.last() is not some(:end_job) and log.count is none)
 }
 
 // Prints a line for each selected block from the log alone, and returns the exit code.

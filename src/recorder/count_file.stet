@@ -28,12 +28,8 @@ fn count_in(contents: [u8]) -> Size? {
   contents.chunks(entry_size).filter_map(entry => decode(entry)).max()
 }
 
-// With no count, no record is known to have been confirmed.
-internal fn read(folder: LogFolder) -> Size fails io.Error { saved_count(folder) else 0 }
-
-internal fn has_count(folder: LogFolder) -> Bool fails io.Error { saved_count(folder) is not none }
-
-fn saved_count(folder: LogFolder) -> Size? fails io.Error {
+// Returns none if the log has no count, as its file is missing or has no whole entry.
+internal fn read(folder: LogFolder) -> Size? fails io.Error {
   count_in(folder.open_file(file_name).read_all() catch io.Error { reason: :missing, .. } {
     return none
   })

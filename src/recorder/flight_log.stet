@@ -22,11 +22,10 @@ const max_uncounted = 100
 // The records that a recorder replayed, and then those that it appended. Only proofs keep them.
 type Confirmed = ProofOnly<List<List<u8>>>
 
-// What a log holds, and how many records its saved count says were confirmed.
+// What a log holds, and its count.
 pub type Replayed {
   pub readonly history: Timeline,
-  pub readonly counted: Size,
-  pub readonly has_count: Bool,
+  pub readonly count: Size?,  // It should have at least this many records, if it has a count.
   confirmed: Confirmed,
 }
   claim records.is_log_of(@confirmed, @history.events)
@@ -34,12 +33,13 @@ pub type Replayed {
 // Why a log isn't as a run or a crash would have left it.
 pub type Loss = lost_end | lost_count
 
-pub fn Replayed.has_lost_end(self) -> Bool { @history.events.size < @counted }
-
 pub fn Replayed.loss(self) -> Loss? {
-  if @has_lost_end() { return :lost_end }
-  is_count_needed = @history.events.size > max_uncounted and not @history.has_ended()
-  if is_count_needed and not @has_count { :lost_count } else { none }
+  size = @history.events.size
+  match @count {
+    some(count) if size < count => :lost_end
+    none if size > max_uncounted and not @history.has_ended() => :lost_count
+    else => none
+  }
 }
 
 // A log that has been read but not changed, and that no other recorder can change meanwhile.
@@ -56,13 +56,13 @@ pub unique type Recorder {
   log: wal.BlockingLog,
   lock: io.Lock,
   pub readonly history: Timeline,
-  pub readonly counted: Size,  // This many are known to be in the saved count.
-  seen_count: Stat?,           // The count's file, as this recorder found it or left it.
+  pub readonly synced_count: Size?,  // The count, once it's known to be safe on the disk.
+  seen_count: Stat?,                 // The count's file, as this recorder found it or left it.
   confirmed: Confirmed,
 }
   // This is what records.replay_rebuilds_history needs of a log.
   claim records.is_log_of(@confirmed, @history.events)
-  claim @counted <= @history.events.size
+  claim (@synced_count else 0) <= @history.events.size
 
 // Keeps other recorders out of the folder, and reads its log, if it has one. Opening a log rewrites
 // its files, so a run decides from this whether to go ahead. If the run has seen a folder there
@@ -94,7 +94,7 @@ pub fn hold(path: Path, first_seen: Stat? = none) -> HeldLog fails error.Error {
     lock = folder.editable().lock(wait: 0s)
     seen = file_stats(folder)
     replayed = read(folder) catch error.Error { cause: :missing, .. } {
-      Replayed { history: Timeline(), counted: 0, has_count: false, confirmed: proof_only([]) }
+      Replayed { history: Timeline(), count: none, confirmed: proof_only([]) }
     }
 
     HeldLog { folder, lock, seen, replayed }
@@ -110,22 +110,23 @@ fn file_stats(folder: LogFolder) -> List<Stat?> fails io.Error {
 
 // Opens the log to add to it. That recovers it after a crash, or creates it if there's none.
 pub fn HeldLog.open(take self) -> Recorder fails error.Error {
-  proved require not @replayed.has_lost_end()
+  proved require @replayed.loss() is not some(:lost_end)
 
   claim if succeeds {
-    result.history.events == @replayed.history.events and result.counted <= @replayed.counted
+    result.history.events == @replayed.history.events
+      and (result.synced_count is none or result.synced_count == @replayed.count)
   }
 
   // The replayed records count as confirmed only if the log says that a restart would replay them.
   claim if succeeds { last wal.BlockingLog.is_ok returned true }
 
-  Replayed { history, counted, confirmed, .. } = take @replayed
+  Replayed { history, count, confirmed } = take @replayed
 
   seen_count = {
     if file_stats(@folder) != @seen { fail error.other("another program has changed it") }
 
     // A log that was removed may have left its count, which a new log would fall short of.
-    if counted == 0 { count_file.remove(@folder) }
+    if (count else 0) == 0 { count_file.remove(@folder) }
     count_file.stat(@folder)
   } catch io.Error(e) {
     fail e.error()
@@ -149,16 +150,8 @@ pub fn HeldLog.open(take self) -> Recorder fails error.Error {
 
   // An earlier run's count may not have been synced, unless it's the one for the job's end. That
   // came in a new file, whose name was synced as the log was opened.
-  durable_count = if history.has_ended() { counted } else { 0 }
-  Recorder {
-    folder: @folder,
-    log,
-    lock: @lock,
-    history,
-    counted: durable_count,
-    seen_count,
-    confirmed,
-  }
+  synced_count = if history.has_ended() { count } else { none }
+  Recorder { folder: @folder, log, lock: @lock, history, synced_count, seen_count, confirmed }
 }
 
 // Logs an event. If this returns, the record is confirmed, and will survive any crash.
@@ -171,7 +164,7 @@ pub fn Recorder.record(edit self, event: Event) fails Refusal | error.Error
     identical(@history, old @history)
   }
 
-  claim @counted == old @counted
+  claim @synced_count == old @synced_count
 
   // The record is appended once, and counts as confirmed only then.
   claim if succeeds {
@@ -199,30 +192,38 @@ pub fn Recorder.record(edit self, event: Event) fails Refusal | error.Error
   note_confirmed(edit @confirmed, saved)
 }
 
+// The number of records that could be lost without the count showing it.
+fn Recorder.uncounted(self) -> Int { @history.events.size - (@synced_count else 0) }
+
 // Whether the count has to be saved before another event is logged.
-pub fn Recorder.is_count_due(self) -> Bool { @history.events.size - @counted >= max_uncounted }
+pub fn Recorder.is_count_due(self) -> Bool { @uncounted() >= max_uncounted }
 
 // Saves the number of records so far. If this returns, the loss of any of them will be noticed.
 pub fn Recorder.save_count(edit self) fails io.Error {
   claim identical(@history, old @history)
-  claim if succeeds { @counted == @history.events.size }
-  claim if @counted != old @counted { count_file.replace returned _ or count_file.add returned _ }
+  claim if succeeds { (@synced_count else 0) == @history.events.size }
+  claim if @synced_count != old @synced_count {
+    count_file.replace returned _ or count_file.add returned _
+  }
 
   // A count of records that weren't confirmed would make a crash look like a loss.
   claim before count_file.replace(_, count) { count == old @confirmed.size }
   claim before count_file.add(_, count) { count == old @confirmed.size }
 
-  count = @history.events.size
-  if @counted == count { return }
+  if @uncounted() == 0 { return }
   count_file.check_unchanged(@folder, @seen_count)
-  if @counted == 0 or @history.has_ended() {
+
+  // A run adds only to a file that it made. The job's last count gets a new file too, which can't
+  // be read before it's synced, so that a later run can trust it.
+  count = @history.events.size
+  if @synced_count is none or @history.has_ended() {
     count_file.replace(@folder, count)
   } else {
     count_file.add(@folder, count)
   }
 
   @seen_count = count_file.stat(@folder)
-  @counted = count
+  @synced_count = count
 }
 
 fn note_confirmed(edit confirmed: Confirmed, saved: [u8]) {
@@ -254,23 +255,23 @@ fn read(folder: LogFolder) -> Replayed fails error.Error | io.Error {
   read_once(folder)
 }
 
+// A run may be going on meanwhile. The count is read before the records, since a later one could be
+// ahead of them and seem to show a lost end. If there's none, it's read again after the records,
+// since the run may have saved its first, and the log would seem to have lost its count.
 fn read_once(folder: LogFolder) -> Replayed fails error.Error | io.Error {
+  claim before count_before_records(_) { wal.read never called }
+  claim before count_after_records(_) { wal.read returned _ }
+  claim never uses count_file.read except [count_before_records, count_after_records]
   claim if succeeds {
-    every count_file.read(_) returned count { result.counted == count }
+    every count_before_records(_) returned count { count is none or result.count == count }
   }
 
-  // The count is read first. A run may go on meanwhile, and a later count could be ahead of the
-  // records that were read.
-  claim before count_file.read(_) { wal.read never called }
-
-  // That run may also save its first count, so there's none only if there's none after the records.
-  claim before count_file.has_count(_) { wal.read returned _ }
   claim if succeeds {
-    result.has_count == (result.counted > 0 or count_file.has_count returned true)
-      and (result.has_count or count_file.has_count returned false)
+    count_before_records returned some(_)
+      or any count_after_records(_) returned count { result.count == count }
   }
 
-  counted = if lost_file.has_neither_file(folder, log_name) { 0 } else { count_file.read(folder) }
+  earlier_count = count_before_records(folder)
   lost = lost_file.find(folder, log_name)
   var history = Timeline()
   var confirmed: Confirmed = proof_only([])
@@ -286,5 +287,27 @@ fn read_once(folder: LogFolder) -> Replayed fails error.Error | io.Error {
   }
 
   lost_file.check_still_lost(folder, lost)
-  Replayed { history, counted, has_count: counted > 0 or count_file.has_count(folder), confirmed }
+  count = earlier_count else count_after_records(folder)
+  Replayed { history, count, confirmed }
+}
+
+// A count beside neither of the log's files was left by a log that has been removed.
+fn count_before_records(folder: LogFolder) -> Size? fails io.Error {
+  claim if succeeds {
+    every count_file.read(_) returned count { result == count }
+  }
+
+  if lost_file.has_neither_file(folder, log_name) { none } else { count_file.read(folder) }
+}
+
+// This count may be of records that came after those that were read. So it shows that the log has a
+// count, but vouches for no record.
+fn count_after_records(folder: LogFolder) -> Size? fails io.Error {
+  claim if succeeds {
+    any count_file.read(_) returned count {
+      result == if count is none { none } else { 0 }
+    }
+  }
+
+  if count_file.read(folder) is none { none } else { 0 }
 }

@@ -44,10 +44,10 @@ test "a power cut loses no count that was saved, and leaves none ahead of the lo
     recorder.save_count() catch _ { break }
   }
 
-  if changes == 50 { expect recorder.counted == job.size }  // So no change was left out.
+  if changes == 50 { expect recorder.synced_count == job.size }  // So no change was left out.
   Disk.restart(each(0..10))
   replayed = replay("log")
-  expect recorder.counted <= replayed.counted <= replayed.history.events.size
+  expect (recorder.synced_count else 0) <= (replayed.count else 0) <= replayed.history.events.size
 }
 
 test "a recorder carries on from the log that another left" {
@@ -192,11 +192,11 @@ test "a file may be a link to another in the log's folder, but not to one outsid
     return
   }
 
-  expect replay("log").counted == 3
+  expect replay("log").count == 3
   recorder = hold("log").open()
   for event in job[3..] { recorder.record(event) }
   recorder.save_count()
-  expect replay("log").history.events == job and replay("log").counted == job.size
+  expect replay("log").history.events == job and replay("log").count == job.size
   expect io.stat_no_follow("log/{name}")?.kind is :link
 }
 
@@ -311,7 +311,7 @@ test "a count is saved beside its own log, though another has taken its name" {
   others_files = files_in("log")
   recorder.save_count()
   expect files_in("log") == others_files
-  expect replay("aside").counted == 5
+  expect replay("aside").count == 5
 }
 
 // Puts another job's log in place of the files in the log's folder, as `mv` or `cp` would.
