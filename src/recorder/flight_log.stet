@@ -7,11 +7,10 @@ import system { Stat }
 import feed/timeline { Event, Refusal, Timeline }
 import server/wal
 import ./count_file
+import ./log_files { log_name }
 import ./log_folder { LogFolder }
 import ./lost_file { EmptyIfMissing }
 import ./records
-
-const log_name = "flight"
 
 // A recorder recovers the log only as it opens it, so a second read is nearly always enough.
 const max_reads = 4
@@ -105,7 +104,7 @@ pub fn hold(path: Path, first_seen: Stat? = none) -> HeldLog fails error.Error {
 
 // These change if another log's files are moved or copied into the folder.
 fn file_stats(folder: LogFolder) -> List<Stat?> fails io.Error {
-  [folder.stat("{log_name}.0"), folder.stat("{log_name}.1"), count_file.stat(folder)]
+  [folder.stat(log_files.first), folder.stat(log_files.second), count_file.stat(folder)]
 }
 
 // Opens the log to add to it. That recovers it after a crash, or creates it if there's none.
@@ -272,7 +271,7 @@ fn read_once(folder: LogFolder) -> Replayed fails error.Error | io.Error {
   }
 
   earlier_count = count_before_records(folder)
-  lost = lost_file.find(folder, log_name)
+  lost = lost_file.find(folder)
   var history = Timeline()
   var confirmed: Confirmed = proof_only([])
   with Disk = EmptyIfMissing { folder, file_name: lost } {
@@ -297,7 +296,7 @@ fn count_before_records(folder: LogFolder) -> Size? fails io.Error {
     every count_file.read(_) returned count { result == count }
   }
 
-  if lost_file.has_neither_file(folder, log_name) { none } else { count_file.read(folder) }
+  if log_files.has_neither(folder) { none } else { count_file.read(folder) }
 }
 
 // This count may be of records that came after those that were read. So it shows that the log has a

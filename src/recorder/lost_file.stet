@@ -6,6 +6,7 @@
 import error
 import io
 import system { At, FileAccess, OpenFile, OpenMode }
+import ./log_files
 import ./log_folder { LogFolder }
 
 // With this as the disk, the folder's files open only to be read, and the named one is empty if it
@@ -13,17 +14,12 @@ import ./log_folder { LogFolder }
 internal data EmptyIfMissing { folder: read LogFolder, file_name: Str? }
 
 // Returns the name of the file that this log has lost, or none if it has both files or neither.
-internal fn find(folder: LogFolder, log_name: Str) -> Text? fails io.Error {
-  (first, second) = ("{log_name}.0", "{log_name}.1")
-  match (folder.has(first), folder.has(second)) {
-    (true, false) => second
-    (false, true) => first
+internal fn find(folder: LogFolder) -> Text? fails io.Error {
+  match (folder.has(log_files.first), folder.has(log_files.second)) {
+    (true, false) => log_files.second
+    (false, true) => log_files.first
     else => none
   }
-}
-
-internal fn has_neither_file(folder: LogFolder, log_name: Str) -> Bool fails io.Error {
-  not folder.has("{log_name}.0") and not folder.has("{log_name}.1")
 }
 
 // Fails with :busy if a recorder has made the lost file anew. It may have moved the records there,
