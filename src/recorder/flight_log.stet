@@ -85,7 +85,7 @@ pub fn hold(path: Path, first_seen: Stat? = none) -> HeldLog fails error.Error {
   {
     if first_seen is none and io.stat(path) is none { io.make_private_folders(path) }
     folder = LogFolder.open_to_edit(path)
-    if first_seen is some(stat) and not folder.open_file("").stat().is_same_file(stat) {
+    if first_seen is some(stat) and not folder.own_stat().is_same_file(stat) {
       fail error.other("another folder has taken its name")
     }
 

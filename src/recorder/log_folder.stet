@@ -2,13 +2,15 @@
 //
 // A path may lead to another log at any moment, since a folder can be moved or replaced. So the
 // path is followed once, and each of the log's files is then found below the folder that it led to.
+part links
+
 import file_details
 import io
 import system { At, FileAccess, FolderAccess, FsError, OpenFile, OpenMode, Stat }
 import unix { FileInfo, Metadata }
 
-// As many as Linux follows.
-const max_links = 40
+// Within an open folder, the empty name stands for that folder itself.
+const itself = ""
 
 // This isn't an io.Folder, since code that may only read files can't open one of those.
 internal type LogFolder { pub readonly path: Path, handle: OpenFile }
@@ -23,8 +25,10 @@ internal fn LogFolder.open_to_edit(path: Path) -> LogFolder fails io.Error {
 
 // The same folder, to change its files or lock it.
 internal fn LogFolder.editable(self) -> io.Folder fails io.Error {
-  file_details.folder_of(@open_file(""))
+  file_details.folder_of(@open_file(itself))
 }
+
+internal fn LogFolder.own_stat(self) -> Stat fails io.Error { @open_file(itself).stat() }
 
 internal fn LogFolder.open_file(self, name: Str) -> io.File fails io.Error {
   match Disk.open(@below(@follow(name)), :read, :default) {
@@ -42,17 +46,6 @@ internal fn LogFolder.stat(self, name: Str) -> Stat? fails io.Error {
   @open_file(name).stat() catch io.Error { reason: :missing, .. } { none }
 }
 
-// Returns where a name leads within this folder, since an open folder follows no link by itself.
-internal fn LogFolder.follow(self, name: Str) -> Text fails io.Error {
-  var found = copy name
-  for _ in 0..=max_links {
-    if @metadata(found)?.kind is not :link { return found }
-    found = @link_target(found) else fail @error(name, :denied)
-  }
-
-  fail @error(name, :invalid)
-}
-
 // Turns this folder's path, or one that begins with it, into a place below the open folder.
 internal fn LogFolder.locate(self, at: At, follows_link: Bool = true) -> At fails io.Error {
   :path(path) = at else return at
@@ -64,7 +57,7 @@ internal fn LogFolder.locate(self, at: At, follows_link: Bool = true) -> At fail
 fn LogFolder.below(self, name: Str) -> At { @handle.below(system.raw_name_bytes(name)) }
 
 fn LogFolder.name_of(self, name: Str) -> Text {
-  if name.is_empty() { @path.display() } else { "{@path.display()}/{name}" }
+  if name == itself { @path.display() } else { "{@path.display()}/{name}" }
 }
 
 internal fn LogFolder.error(self, name: Str, reason: FsError) -> io.Error {
@@ -77,30 +70,6 @@ fn LogFolder.metadata(self, name: Str) -> Metadata? fails io.Error {
     :failed(:missing) => none
     :failed(reason) => fail @error(name, reason)
   }
-}
-
-// Returns none if the link can't be read, or leads out of this folder.
-fn LogFolder.link_target(self, link: Str) -> Text? {
-  :ok(bytes) = FileInfo.read_link_in(@handle, system.raw_name_bytes(link)) else return none
-  target = system.decode_file_name(bytes)
-  if not target.starts_with("/") { return plain_names(target) }
-
-  :ok(top) = FileInfo.real_path_of(@handle) else return none
-  plain_names(try target.strip_prefix("{top}/"))
-}
-
-// Returns a relative path without its empty, `.` and `..` names, or none if it climbs out.
-fn plain_names(path: Str) -> Text? {
-  var names = List<Str>()
-  for name in path.split('/') {
-    match name {
-      "" | "." => {}
-      ".." => _ = try names.pop()
-      else => names.push(name)
-    }
-  }
-
-  names.join("/")
 }
 
 // server/wal takes only a path. With these two providers, what it names is found below this folder.
