@@ -11,6 +11,7 @@ import ./log_files { log_name }
 import ./log_folder { LogFolder }
 import ./lost_file { EmptyIfMissing }
 import ./records
+import ./redirect { BelowFolder }
 
 // A recorder recovers the log only as it opens it, so a second read is nearly always enough.
 const max_reads = 4
@@ -133,7 +134,7 @@ pub fn HeldLog.open(take self) -> Recorder fails error.Error {
 
   // These are the records that `hold` replayed, and replaying them again would slow a run down.
   var found = 0
-  log = with Disk, Fs = @folder {
+  log = with Disk, Fs = BelowFolder { folder: @folder } {
     wal.open_blocking(@folder.path, log_name, _ => {
       found += 1
       true

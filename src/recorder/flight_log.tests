@@ -204,7 +204,7 @@ test "removing a link through a log's folder leaves the file that it leads to" {
   recorder_after(3).end()
   file_details.make_symlink("flight.0", "log/link")
   folder = LogFolder.open_to_edit("log")
-  removed = with Fs = folder { Fs.remove(:path("log/link")) }
+  removed = with Fs = BelowFolder { folder } { Fs.remove(:path("log/link")) }
   expect removed is :done
   expect io.list_names("log") == ["flight.0", "flight.1"]
 }

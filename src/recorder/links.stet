@@ -26,7 +26,7 @@ fn LogFolder.link_target(self, link: Str) -> Text? {
 }
 
 // Returns a relative path without its empty, `.` and `..` names, or none if it climbs out.
-fn plain_names(path: Str) -> Text? {
+internal fn plain_names(path: Str) -> Text? {
   var names = List<Str>()
   for name in path.split('/') {
     match name {

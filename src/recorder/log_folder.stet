@@ -6,7 +6,7 @@ part links
 
 import file_details
 import io
-import system { At, FileAccess, FolderAccess, FsError, OpenFile, OpenMode, Stat }
+import system { At, FsError, OpenFile, Stat }
 import unix { FileInfo, Metadata }
 
 // Within an open folder, the empty name stands for that folder itself.
@@ -46,15 +46,7 @@ internal fn LogFolder.stat(self, name: Str) -> Stat? fails io.Error {
   @open_file(name).stat() catch io.Error { reason: :missing, .. } { none }
 }
 
-// Turns this folder's path, or one that begins with it, into a place below the open folder.
-internal fn LogFolder.locate(self, at: At, follows_link: Bool = true) -> At fails io.Error {
-  :path(path) = at else return at
-  rest = path.encoded().strip_prefix(@path.encoded()) else fail io.error(path, :denied)
-  name = plain_names(rest) else fail io.error(path, :denied)
-  @below(if follows_link { @follow(name) } else { name })
-}
-
-fn LogFolder.below(self, name: Str) -> At { @handle.below(system.raw_name_bytes(name)) }
+internal fn LogFolder.below(self, name: Str) -> At { @handle.below(system.raw_name_bytes(name)) }
 
 fn LogFolder.name_of(self, name: Str) -> Text {
   if name == itself { @path.display() } else { "{@path.display()}/{name}" }
@@ -70,36 +62,4 @@ fn LogFolder.metadata(self, name: Str) -> Metadata? fails io.Error {
     :failed(:missing) => none
     :failed(reason) => fail @error(name, reason)
   }
-}
-
-// server/wal takes only a path. With these two providers, what it names is found below this folder.
-pub LogFolder is Disk {
-  fn open(self, at: At, mode: OpenMode, access: FileAccess) -> Disk.open {
-    below = @locate(at) catch e { return :failed(e.reason) }
-    Disk.open(below, mode, access)
-  }
-
-  forward open_like, open_to_change, open_above, save_target, draft, draft_in_turn, draft_like
-  forward create_to_replace, publish, copy_range, read_at, read_at_yielding, write_at, sync
-  forward sync_yielding, resize, reserve, truncate_and_reopen, size, stat_file, lock, is_locked
-  forward sync_parent, unlink, keep_open, free_space, close, real_path
-}
-
-pub LogFolder is Fs {
-  fn list(self, at: At) -> Fs.list {
-    below = @locate(at) catch e { return :failed(e.reason) }
-    Fs.list(below)
-  }
-
-  fn remove(self, at: At) -> Fs.remove {
-    below = @locate(at, follows_link: false) catch e { return :failed(e.reason) }
-    Fs.remove(below)
-  }
-
-  // A folder that has been removed stays removed.
-  fn mkdir_above(self, _at: At, _end: Int, _access: FolderAccess) -> Fs.mkdir_above {
-    :failed(:missing)
-  }
-
-  forward begin, read, write, list_with_stat, stat_path, prefetch, mkdir, rename
 }

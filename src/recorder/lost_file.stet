@@ -8,6 +8,7 @@ import io
 import system { At, FileAccess, OpenFile, OpenMode }
 import ./log_files
 import ./log_folder { LogFolder }
+import ./redirect
 
 // With this as the disk, the folder's files open only to be read, and the named one is empty if it
 // isn't there. Only a real open gives a handle, so the folder's own stands in for it.
@@ -30,19 +31,20 @@ internal fn check_still_lost(folder: LogFolder, lost: Text?) fails error.Error |
   }
 }
 
+// This goes by the name that server/wal asked for, since a lost file may be a link to nowhere.
+fn EmptyIfMissing.is_lost_file(self, at: At) -> Bool {
+  at is :path(path) and @file_name is some(lost) and redirect.name_in(@folder, path) == lost
+}
+
 fn EmptyIfMissing.is_stand_in(self, file: OpenFile) -> Bool {
   @file_name is not none and Disk.stat_file(file) is :ok(stat) and stat.kind is :folder
 }
 
 pub EmptyIfMissing is Disk {
   fn open(self, at: At, _mode: OpenMode, access: FileAccess) -> Disk.open {
-    below = @folder.locate(at) catch e { return :failed(e.reason) }
-    opened = Disk.open(below, :read, access)
-    if opened is :failed(:missing)
-        and at is :path(path)
-        and @file_name is some(name)
-        and path.display().ends_with("/{name}") {
-      return @open(:path(@folder.path), :read, access)
+    opened = redirect.open_to_read(@folder, at, access)
+    if opened is :failed(:missing) and @is_lost_file(at) {
+      return redirect.open_to_read(@folder, :path(@folder.path), access)
     }
 
     opened
