@@ -3,9 +3,9 @@ pub module
 
 import error
 import io
-import system { Stat }
 import feed/timeline { Event, Refusal, Timeline }
 import recorder/flight_log { HeldLog, Recorder, Replayed }
+import recorder/same_log
 import ./block_report
 import ./crash { Crash }
 import ./job_file
@@ -34,8 +34,7 @@ pub fn run(job_path: Path, log_folder: Path, planned: Crash?) fails error.Error 
       and if planned is some(chosen) { chosen.record > held.replayed.history.events.size }
   }
 
-  // A long job takes a while to read. If the folder can't be looked at, `hold` says why.
-  first_seen: Stat? = io.stat(log_folder) catch _ { none }
+  first_seen = same_log.look_at_folder(log_folder)
   job = read_job(job_path)
   if planned is some(chosen) and chosen.record > job.size {
     fail error.other("can't crash at record {chosen.record}, since the job has only {job.size}")

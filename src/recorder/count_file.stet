@@ -7,10 +7,9 @@
 // torn one can't be read as a larger count and raise a false alarm.
 import crc
 import io
-import system { Stat }
 import ./log_folder { LogFolder }
 
-const file_name = "flight.count"
+internal const file_name = "flight.count"
 const entry_size = 12
 
 fn encode(records: Size) -> List<u8> {
@@ -33,13 +32,6 @@ internal fn read(folder: LogFolder) -> Size? fails io.Error {
   count_in(folder.open_file(file_name).read_all() catch io.Error { reason: :missing, .. } {
     return none
   })
-}
-
-internal fn stat(folder: LogFolder) -> Stat? fails io.Error { folder.stat(file_name) }
-
-// Fails unless the file is as it was last seen. If it isn't, it may be another log's by now.
-internal fn check_unchanged(folder: LogFolder, seen: Stat?) fails io.Error {
-  if stat(folder) != seen { fail folder.error(file_name, :changed) }
 }
 
 // Makes the file anew. The count can't be read until its bytes are synced.

@@ -12,6 +12,7 @@ import ./log_folder { LogFolder }
 import ./lost_file { EmptyIfMissing }
 import ./records
 import ./redirect { BelowFolder }
+import ./same_log
 
 // A recorder recovers the log only as it opens it, so a second read is nearly always enough.
 const max_reads = 4
@@ -46,7 +47,7 @@ pub fn Replayed.loss(self) -> Loss? {
 pub unique type HeldLog {
   folder: LogFolder,
   lock: io.Lock,
-  seen: List<Stat?>,  // Its files, just before they were read.
+  seen_files: List<Stat?>,  // These are for same_log.check_files.
   pub readonly replayed: Replayed,
 }
 
@@ -57,7 +58,7 @@ pub unique type Recorder {
   lock: io.Lock,
   pub readonly history: Timeline,
   pub readonly synced_count: Size?,  // The count, once it's known to be safe on the disk.
-  seen_count: Stat?,                 // The count's file, as this recorder found it or left it.
+  seen_count: Stat?,                 // This is for same_log.check_count.
   confirmed: Confirmed,
 }
   // This is what records.replay_rebuilds_history needs of a log.
@@ -65,8 +66,8 @@ pub unique type Recorder {
   claim (@synced_count else 0) <= @history.events.size
 
 // Keeps other recorders out of the folder, and reads its log, if it has one. Opening a log rewrites
-// its files, so a run decides from this whether to go ahead. If the run has seen a folder there
-// already, it has to be that one.
+// its files, so a run decides from this whether to go ahead. If same_log.look_at_folder has
+// seen a folder there, it has to be that one.
 pub fn hold(path: Path, first_seen: Stat? = none) -> HeldLog fails error.Error {
   claim never uses files except [
     files.read,
@@ -86,26 +87,19 @@ pub fn hold(path: Path, first_seen: Stat? = none) -> HeldLog fails error.Error {
   {
     if first_seen is none and io.stat(path) is none { io.make_private_folders(path) }
     folder = LogFolder.open_to_edit(path)
-    if first_seen is some(stat) and not folder.own_stat().is_same_file(stat) {
-      fail error.other("another folder has taken its name")
-    }
+    same_log.check_folder(folder, first_seen)
 
     // The lock is on the folder, since a lock file would be one more file in it.
     lock = folder.editable().lock(wait: 0s)
-    seen = file_stats(folder)
+    seen_files = same_log.look_at_files(folder)
     replayed = read(folder) catch error.Error { cause: :missing, .. } {
       Replayed { history: Timeline(), count: none, confirmed: proof_only([]) }
     }
 
-    HeldLog { folder, lock, seen, replayed }
+    HeldLog { folder, lock, seen_files, replayed }
   } catch io.Error(e) {
     fail e.error()
   }
-}
-
-// These change if another log's files are moved or copied into the folder.
-fn file_stats(folder: LogFolder) -> List<Stat?> fails io.Error {
-  [folder.stat(log_files.first), folder.stat(log_files.second), count_file.stat(folder)]
 }
 
 // Opens the log to add to it. That recovers it after a crash, or creates it if there's none.
@@ -123,11 +117,11 @@ pub fn HeldLog.open(take self) -> Recorder fails error.Error {
   Replayed { history, count, confirmed } = take @replayed
 
   seen_count = {
-    if file_stats(@folder) != @seen { fail error.other("another program has changed it") }
+    same_log.check_files(@folder, @seen_files)
 
     // A log that was removed may have left its count, which a new log would fall short of.
     if (count else 0) == 0 { count_file.remove(@folder) }
-    count_file.stat(@folder)
+    same_log.look_at_count(@folder)
   } catch io.Error(e) {
     fail e.error()
   }
@@ -141,7 +135,7 @@ pub fn HeldLog.open(take self) -> Recorder fails error.Error {
     })
   }
 
-  if found != history.events.size { fail error.other("another program has changed it") }
+  same_log.check_record_count(found, history.events.size)
 
   // After a crash, the last record may not be synced until the log has been copied.
   if not log.is_ok() {
@@ -211,7 +205,7 @@ pub fn Recorder.save_count(edit self) fails io.Error {
   claim before count_file.add(_, count) { count == old @confirmed.size }
 
   if @uncounted() == 0 { return }
-  count_file.check_unchanged(@folder, @seen_count)
+  same_log.check_count(@folder, @seen_count)
 
   // A run adds only to a file that it made. The job's last count gets a new file too, which can't
   // be read before it's synced, so that a later run can trust it.
@@ -222,7 +216,7 @@ pub fn Recorder.save_count(edit self) fails io.Error {
     count_file.add(@folder, count)
   }
 
-  @seen_count = count_file.stat(@folder)
+  @seen_count = same_log.look_at_count(@folder)
   @synced_count = count
 }
 
