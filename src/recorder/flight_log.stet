@@ -78,10 +78,10 @@ pub fn hold(path: Path, first_seen: Stat? = none) -> HeldLog fails error.Error {
   ]
 
   // It reads the log under the lock, and takes it as empty only if there's none.
-  claim before read(_) { io.Folder.lock returned _ }
+  claim before replay_with_retries(_) { io.Folder.lock returned _ }
   claim if succeeds {
-    (any read(_) returned replayed { identical(replayed, result.replayed) })
-      or read failed error.Error { cause: :missing, .. }
+    (any replay_with_retries(_) returned replayed { identical(replayed, result.replayed) })
+      or replay_with_retries failed error.Error { cause: :missing, .. }
   }
 
   {
@@ -92,7 +92,7 @@ pub fn hold(path: Path, first_seen: Stat? = none) -> HeldLog fails error.Error {
     // The lock is on the folder, since a lock file would be one more file in it.
     lock = folder.editable().lock(wait: 0s)
     seen_files = same_log.look_at_files(folder)
-    replayed = read(folder) catch error.Error { cause: :missing, .. } {
+    replayed = replay_with_retries(folder) catch error.Error { cause: :missing, .. } {
       Replayed { history: Timeline(), count: none, confirmed: proof_only([]) }
     }
 
@@ -114,38 +114,51 @@ pub fn HeldLog.open(take self) -> Recorder fails error.Error {
   // The replayed records count as confirmed only if the log says that a restart would replay them.
   claim if succeeds { last wal.BlockingLog.is_ok returned true }
 
+  synced_count = @replayed.trusted_count()
   Replayed { history, count, confirmed } = take @replayed
-
   seen_count = {
     same_log.check_files(@folder, @seen_files)
-
-    // A log that was removed may have left its count, which a new log would fall short of.
-    if (count else 0) == 0 { count_file.remove(@folder) }
+    remove_stale_count(@folder, count)
     same_log.look_at_count(@folder)
   } catch io.Error(e) {
     fail e.error()
   }
 
-  // These are the records that `hold` replayed, and replaying them again would slow a run down.
+  log = open_wal(@folder, history.events.size)
+  Recorder { folder: @folder, log, lock: @lock, history, synced_count, seen_count, confirmed }
+}
+
+// An earlier run's count may not have been synced, unless it's the one for the job's end. That came
+// in a new file, whose name is synced as the log is opened.
+fn Replayed.trusted_count(self) -> Size? {
+  if @history.has_ended() { @count } else { none }
+}
+
+// A log that was removed may have left its count, which a new log would fall short of. So the file
+// stays only if it vouched for some of the records that were replayed.
+fn remove_stale_count(folder: LogFolder, count: Size?) fails io.Error {
+  if count is none | some(0) { count_file.remove(folder) }
+}
+
+// Opens the write-ahead log, which should hold this many records, and makes sure that all are safe.
+fn open_wal(folder: LogFolder, replayed: Size) -> wal.BlockingLog fails error.Error {
+  // The records are only counted, since replaying them again would slow a run down.
   var found = 0
-  log = with Disk, Fs = BelowFolder { folder: @folder } {
-    wal.open_blocking(@folder.path, log_name, _ => {
+  log = with Disk, Fs = BelowFolder { folder } {
+    wal.open_blocking(folder.path, log_name, _ => {
       found += 1
       true
     })
   }
 
-  same_log.check_record_count(found, history.events.size)
+  same_log.check_record_count(found, replayed)
 
   // After a crash, the last record may not be synced until the log has been copied.
   if not log.is_ok() {
     fail error.other("there's no room on the disk to recover the log")
   }
 
-  // An earlier run's count may not have been synced, unless it's the one for the job's end. That
-  // came in a new file, whose name was synced as the log was opened.
-  synced_count = if history.has_ended() { count } else { none }
-  Recorder { folder: @folder, log, lock: @lock, history, synced_count, seen_count, confirmed }
+  log
 }
 
 // Logs an event. If this returns, the record is confirmed, and will survive any crash.
@@ -228,31 +241,31 @@ fn note_confirmed(edit confirmed: Confirmed, saved: [u8]) {
 pub fn replay(path: Path) -> Replayed fails error.Error | io.Error
     uses files.read, tasks, Disk.implement {
   claim if succeeds {
-    any read(_) returned replayed { identical(replayed, result) }
+    any replay_with_retries(_) returned replayed { identical(replayed, result) }
   }
 
   folder = LogFolder.open_to_read(path) catch e { fail e.error() }
-  read(folder)
+  replay_with_retries(folder)
 }
 
-fn read(folder: LogFolder) -> Replayed fails error.Error | io.Error {
+// A recorder that recovers the log moves its records to the other file, which spoils a read that's
+// under way. That one fails with :busy, and is tried again.
+fn replay_with_retries(folder: LogFolder) -> Replayed fails error.Error | io.Error {
   claim if succeeds {
-    any read_once(_) returned replayed { identical(replayed, result) }
+    any replay_once(_) returned replayed { identical(replayed, result) }
   }
 
-  // A recorder that recovers the log moves its records to the other file, which spoils a read
-  // that's under way.
   for _ in 1..max_reads {
-    return read_once(folder) catch error.Error { cause: :busy, .. } { continue }
+    return replay_once(folder) catch error.Error { cause: :busy, .. } { continue }
   }
 
-  read_once(folder)
+  replay_once(folder)
 }
 
 // A run may be going on meanwhile. The count is read before the records, since a later one could be
 // ahead of them and seem to show a lost end. If there's none, it's read again after the records,
 // since the run may have saved its first, and the log would seem to have lost its count.
-fn read_once(folder: LogFolder) -> Replayed fails error.Error | io.Error {
+fn replay_once(folder: LogFolder) -> Replayed fails error.Error | io.Error {
   claim before count_before_records(_) { wal.read never called }
   claim before count_after_records(_) { wal.read returned _ }
   claim never uses count_file.read except [count_before_records, count_after_records]
