@@ -5,13 +5,7 @@ import command/crash
 import command/selection { NumberRange, Selection }
 
 // So a new command can't print rows, or write to the log, without the claims that these have.
-claim never uses Stdout except [
-  commands.run,
-  commands.print_report,
-  commands.print_blocks,
-  cli.read,
-  cli.report,
-]
+claim never uses Stdout except [commands.run, commands.print_report, cli.read, cli.report]
 
 claim never uses files except [files.read, commands.run]
 
@@ -62,10 +56,10 @@ fn perform(command: Command) -> u8 {
       commands.run(job.path(), options.log.path(), planned)
       0
     }
-    :report(options) => commands.print_report(options.log.path())
+    :report(options) => commands.print_report(options.log.path(), :by_record)
     :blocks(options) => {
       selected = Selection { numbers: options.block, only_changed: options.changed }
-      commands.print_blocks(options.log.path(), selected)
+      commands.print_report(options.log.path(), :by_block(selected))
     }
   }
 }

@@ -134,15 +134,18 @@ fn print_row(recorder: Recorder, index: Int) fails io.Error {
   io.write_stdout(report.row(recorder.history, index))
 }
 
-// Prints the report from the log alone, and returns the exit code.
-pub fn print_report(log_folder: Path) -> u8 fails error.Error | io.Error {
+// `report` has a row for each record, and `blocks` a line for each block that's selected.
+pub type ReportKind = by_record | by_block(Selection)
+
+// Prints either report from the log alone, and returns the exit code.
+pub fn print_report(log_folder: Path, kind: ReportKind) -> u8 fails error.Error | io.Error {
   claim never uses files except [files.read]
 
-  // It prints each row of the history that this log replays to, and then the ending.
+  // It prints the rows or the blocks of the history that this log replays to, and then the ending.
   claim if succeeds {
     any flight_log.replay(folder) returned log {
       folder == log_folder
-        and io.printed() == all_rows(log.history) + report.ending(log.history, log.loss()).bytes
+        and io.printed() == body(kind, log.history) + report.ending(log.history, log.loss()).bytes
         and result == if may_lack_records(log) { 1 } else { 0 }
     }
   }
@@ -152,19 +155,24 @@ pub fn print_report(log_folder: Path) -> u8 fails error.Error | io.Error {
   claim never uses Stdout except [io.with_stdout]
 
   log = flight_log.replay(log_folder) catch error.Error(e) { fail log_error(log_folder, e) }
-  print_rows(log.history)
-  io.with_stdout(add => add(report.ending(log.history, log.loss())))
+  io.with_stdout(add => {
+    match kind {
+      :by_record => for index in 0..log.history.events.size { add(report.row(log.history, index)) }
+      :by_block(selected) => add(block_report.text(log.history, selected))
+    }
+
+    add(report.ending(log.history, log.loss()))
+  })
+
   if log.loss() is none { 0 } else { 1 }
 }
 
-fn print_rows(history: Timeline) fails io.Error {
-  claim if succeeds { io.printed() == all_rows(history) }
-
-  io.with_stdout(add => for index in 0..history.events.size { add(report.row(history, index)) })
-}
-
-spec fn all_rows(history: Timeline) -> [u8] {
-  range_list(0, history.events.size).flat_map(index => report.row(history, index).bytes)
+spec fn body(kind: ReportKind, history: Timeline) -> [u8] {
+  match kind {
+    :by_record =>
+      range_list(0, history.events.size).flat_map(index => report.row(history, index).bytes)
+    :by_block(selected) => block_report.text(history, selected).bytes
+  }
 }
 
 // A log falls short of its count, or has over 100 records, no job's end and no count.
@@ -172,34 +180,6 @@ spec fn may_lack_records(log: Replayed) -> Bool {
   events = log.history.events
   events.size < (log.count else 0)
     or (events.size > 100 and events.last() is not some(:end_job) and log.count is none)
-}
-
-// Prints a line for each selected block from the log alone, and returns the exit code.
-pub fn print_blocks(log_folder: Path, selected: Selection) -> u8 fails error.Error | io.Error {
-  claim never uses files except [files.read]
-
-  // It prints the blocks of the history that this log replays to, and then ends as a report does.
-  claim if succeeds {
-    any flight_log.replay(folder) returned log {
-      folder == log_folder
-        and io.printed()
-          == block_report.text(log.history, selected).bytes
-            + report.ending(log.history, log.loss()).bytes
-        and result == if may_lack_records(log) { 1 } else { 0 }
-    }
-  }
-
-  // A log that can't be replayed gets no line.
-  claim before io.with_stdout(_) { flight_log.replay returned _ }
-  claim never uses Stdout except [io.with_stdout]
-
-  log = flight_log.replay(log_folder) catch error.Error(e) { fail log_error(log_folder, e) }
-  io.with_stdout(add => {
-    add(block_report.text(log.history, selected))
-    add(report.ending(log.history, log.loss()))
-  })
-
-  if log.loss() is none { 0 } else { 1 }
 }
 
 fn read_job(path: Path) -> List<Event> fails error.Error | io.Error {
