@@ -42,12 +42,8 @@ fn column(value: Int?, width: Size) -> Text {
 }
 
 fn notes(summary: Summary) -> Text {
-  var words = List<Str>()
-  if summary.was_held { words.push("held") }
-  if summary.was_at_maximum { words.push("at maximum") }
-  if summary.block.is_locked { words.push("locked") }
-  if summary.is_unfinished { words.push("unfinished") }
-  if words.is_empty() { "" } else { "  {words.join(", ")}" }
+  remark: Str? = if summary.is_unfinished { "unfinished" } else { none }
+  report.notes(summary.was_held, summary.was_at_maximum, summary.block.is_locked, remark)
 }
 
 fn totals(shown: [Summary], block_count: Size) -> Text {

@@ -1,4 +1,5 @@
-// The per-block feed report, which has a row for each record.
+// What `run` and `report` print, which is a row for each record. `blocks` shares its first line,
+// its notes and its ending.
 //
 // Columns have fixed widths, so a row doesn't depend on later ones, and a report that's cut short
 // by a crash is the beginning of the whole one, byte for byte.
@@ -18,7 +19,7 @@ internal fn row(history: Timeline, index: Int) -> Text {
     programmed: if state.block is some(block) { "{block.programmed_feed}" } else { "-" },
     override: "{state.override()}%",
     effective: "{state.effective_feed()}",
-    note: note(state),
+    noted: row_notes(state),
   )
   if index == 0 { heading(state) + line } else { line }
 }
@@ -63,16 +64,25 @@ table event_name(event: Event) -> Text {
   :end_job        => "job end"
 }
 
-fn note(state: State) -> Text {
-  limit = limit_note(state)
-  if not state.is_locked() { return limit }
-  lock = "locked, knob at {state.knob}%"
-  if limit.is_empty() { lock } else { "{limit}, {lock}" }
+// Returns what follows the last column of a row or of a block's line: the notes that apply, and
+// then any remark.
+internal fn notes(is_held: Bool, is_at_maximum: Bool, is_locked: Bool, remark: Str?) -> Text {
+  var text = ""
+  if is_held { add_note(edit text, "held") }
+  if is_at_maximum { add_note(edit text, "at maximum") }
+  if is_locked { add_note(edit text, "locked") }
+  if remark is some(words) { add_note(edit text, words) }
+  text
 }
 
-fn limit_note(state: State) -> Str {
-  if state.is_held { return "held" }
-  if state.is_at_maximum() { "at maximum" } else { "" }
+fn add_note(edit text: Text, note: Str) {
+  text.add(if text.is_empty() { "  " } else { ", " })
+  text.add(note)
+}
+
+fn row_notes(state: State) -> Text {
+  knob: Text? = if state.is_locked() { "knob at {state.knob}%" } else { none }
+  notes(state.is_held, state.is_at_maximum(), state.is_locked(), remark: knob)
 }
 
 fn columns(
@@ -82,11 +92,11 @@ fn columns(
   programmed: Str,
   override: Str,
   effective: Str,
-  note: Str,
+  noted: Str,
 ) -> Text {
   var line = "{record.pad_start(6)}  {block.pad_end(6)}  {event.pad_end(11)}  "
   line.add("{programmed.pad_start(10)}  {override.pad_start(8)}  {effective.pad_start(9)}")
-  if not note.is_empty() { line.add("  {note}") }
+  line.add(noted)
   line.add("\n")
   line
 }
