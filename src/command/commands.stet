@@ -155,24 +155,40 @@ pub fn print_report(log_folder: Path, kind: ReportKind) -> u8 fails error.Error 
   claim never uses Stdout except [io.with_stdout]
 
   log = flight_log.replay(log_folder) catch error.Error(e) { fail log_error(log_folder, e) }
-  io.with_stdout(add => {
-    match kind {
-      :by_record => for index in 0..log.history.events.size { add(report.row(log.history, index)) }
-      :by_block(selected) => add(block_report.text(log.history, selected))
-    }
-
-    add(report.ending(log.history, log.loss()))
-  })
-
+  print_page(kind, log.history, report.ending(log.history, log.loss()))
   if log.loss() is none { 0 } else { 1 }
+}
+
+fn print_page(kind: ReportKind, history: Timeline, ending: Str) fails io.Error {
+  claim if succeeds { io.printed() == body(kind, history) + ending.bytes }
+
+  match kind {
+    :by_record => {
+      print_rows(history)
+      io.with_stdout(add => add(ending))
+    }
+    :by_block(selected) => io.with_stdout(add => {
+      add(block_report.text(history, selected))
+      add(ending)
+    })
+  }
+}
+
+fn print_rows(history: Timeline) fails io.Error {
+  claim if succeeds { io.printed() == all_rows(history) }
+
+  io.with_stdout(add => for index in 0..history.events.size { add(report.row(history, index)) })
 }
 
 spec fn body(kind: ReportKind, history: Timeline) -> [u8] {
   match kind {
-    :by_record =>
-      range_list(0, history.events.size).flat_map(index => report.row(history, index).bytes)
+    :by_record => all_rows(history)
     :by_block(selected) => block_report.text(history, selected).bytes
   }
+}
+
+spec fn all_rows(history: Timeline) -> [u8] {
+  range_list(0, history.events.size).flat_map(index => report.row(history, index).bytes)
 }
 
 // A log falls short of its count, or has over 100 records, no job's end and no count.
