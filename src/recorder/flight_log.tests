@@ -60,10 +60,14 @@ test "a recorder carries on from the log that another left" {
 
 test "a log that another program adds to while it's held isn't opened" {
   recorder_after(2).end()
-  held = hold("log")
+  var held = hold("log")
   var intruder = wal.open_blocking("log", log_name, _ => true)
   intruder.append(records.encode(held.replayed.history, job[2]))
   wal.ended(intruder)
+
+  // The record may come just after the files were checked, and then only counting finds it.
+  is_late = each(false, true)
+  if is_late { held.seen_files = same_log.look_at_files(held.folder) }
   expect held.open() fails error.Error { .. }
 }
 
@@ -289,6 +293,14 @@ fn replace_folder() {
   log_other_job()
   io.rename("log", "aside")
   io.rename("other", "log")
+}
+
+test "a folder isn't held because it has taken the name of the one that was first seen" {
+  recorder_after(3).end()
+  first_seen = same_log.look_at_folder("log")
+  replace_folder()
+  expect hold("log", first_seen) fails error.Error { .. }
+  expect hold("aside", first_seen).replayed.history.events == job[..3]
 }
 
 test "a log isn't added to because it has taken the name of the one that was read" {
