@@ -304,6 +304,8 @@ fn count_before_records(folder: LogFolder) -> Size? fails io.Error {
     every count_file.read(_) returned count { result == count }
   }
 
+  claim if succeeds { result is none or count_file.read returned _ }
+
   if log_files.has_neither(folder) { none } else { count_file.read(folder) }
 }
 
