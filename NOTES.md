@@ -45,8 +45,7 @@ Jobs:
 - A turn before the first block belongs to no block. It sets the knob that the first starts with.
 - The feed is zero before the first block, and after the job's end, which is no block's row.
 - Block numbers may repeat or go backward, as in a loop. Each start is a block of its own.
-- A hold stays in force through turns and block starts. Holds don't nest, and a resume with no hold
-  is logged but changes nothing.
+- Holds don't nest, and a resume with no hold is logged but changes nothing.
 - A lock ends with its block, even if the next has the same number. The word is `locked`, in lower
   case.
 
@@ -55,10 +54,8 @@ Runs:
   if the log isn't the beginning of its job. After a crash, a job may be changed beyond its last
   logged record, and the report doesn't show that.
 - A log that has lost its end is refused as that, even if it also holds a different job.
-- A run is refused if another run has the log open. A report can be read during a run, even one
-  that's recovering the log.
+- A run is refused if another run has the log open.
 - A crash is refused if its record is past the job's end.
-- A torn last record is dropped, and the next run keeps its bytes in flight.torn.
 - Recovering from a torn or unsynced record takes room for a copy of the log. Without it, a run is
   refused and prints no rows, but a report still works.
 - A run that can't save the count, as on a full disk, stops with exit code 1, even if the whole job
