@@ -33,17 +33,21 @@ fn line(summary: Summary) -> Text {
     column(summary.cutting_ms, 10),
     column(summary.held_ms, 8),
   ]
-  "{cells.join("  ")}{notes(summary)}\n"
+  var row = cells.join("  ")
+  remark: Str? = if summary.is_unfinished { "unfinished" } else { none }
+  report.end_line(
+    edit row,
+    summary.was_held,
+    summary.was_at_maximum,
+    summary.block.is_locked,
+    remark,
+  )
+  row
 }
 
 fn column(value: Int?, width: Size) -> Text {
   digits: Text = if value is some(number) { "{number}" } else { "-" }
   digits.pad_start(width)
-}
-
-fn notes(summary: Summary) -> Text {
-  remark: Str? = if summary.is_unfinished { "unfinished" } else { none }
-  report.notes(summary.was_held, summary.was_at_maximum, summary.block.is_locked, remark)
 }
 
 fn totals(shown: [Summary], block_count: Size) -> Text {

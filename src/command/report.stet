@@ -7,20 +7,24 @@ import feed/machine { Machine }
 import feed/timeline { Event, State, Timeline }
 import recorder/flight_log { Loss }
 
+// This has room for the notes, so that a row seldom has to grow as they're added.
+const usual_row_size = 96
+
 // Returns the row for the event at this index, below the heading if it's the first.
 internal fn row(history: Timeline, index: Int) -> Text {
   require 0 <= index < history.events.size
 
   state = history.states[index]
-  line = columns(
+  var line = columns(
     record: "{index + 1}",
     block: if state.block is some(block) { "N{block.number}" } else { "-" },
     event: event_name(history.events[index]),
     programmed: if state.block is some(block) { "{block.programmed_feed}" } else { "-" },
     override: "{state.override()}%",
     effective: "{state.effective_feed()}",
-    noted: row_notes(state),
   )
+  knob: Text? = if state.is_locked() { "knob at {state.knob}%" } else { none }
+  end_line(edit line, state.is_held, state.is_at_maximum(), state.is_locked(), remark: knob)
   if index == 0 { heading(state) + line } else { line }
 }
 
@@ -51,7 +55,8 @@ internal fn machine_line(machine: Machine) -> Text {
 
 fn heading(state: State) -> Text {
   machine_line(state.machine)
-    + columns("record", "block", "event", "programmed", "override", "effective", "")
+    + columns("record", "block", "event", "programmed", "override", "effective")
+    + "\n"
 }
 
 table event_name(event: Event) -> Text {
@@ -64,25 +69,25 @@ table event_name(event: Event) -> Text {
   :end_job        => "job end"
 }
 
-// Returns what follows the last column of a row or of a block's line: the notes that apply, and
-// then any remark.
-internal fn notes(is_held: Bool, is_at_maximum: Bool, is_locked: Bool, remark: Str?) -> Text {
-  var text = ""
-  if is_held { add_note(edit text, "held") }
-  if is_at_maximum { add_note(edit text, "at maximum") }
-  if is_locked { add_note(edit text, "locked") }
-  if remark is some(words) { add_note(edit text, words) }
-  text
+// Ends a row or a block's line with the notes that apply, and then any remark.
+internal fn end_line(
+  edit line: Text,
+  is_held: Bool,
+  is_at_maximum: Bool,
+  is_locked: Bool,
+  remark: Str?,
+) {
+  notes_start = line.size
+  if is_held { add_note(edit line, notes_start, "held") }
+  if is_at_maximum { add_note(edit line, notes_start, "at maximum") }
+  if is_locked { add_note(edit line, notes_start, "locked") }
+  if remark is some(words) { add_note(edit line, notes_start, words) }
+  line.add("\n")
 }
 
-fn add_note(edit text: Text, note: Str) {
-  text.add(if text.is_empty() { "  " } else { ", " })
-  text.add(note)
-}
-
-fn row_notes(state: State) -> Text {
-  knob: Text? = if state.is_locked() { "knob at {state.knob}%" } else { none }
-  notes(state.is_held, state.is_at_maximum(), state.is_locked(), remark: knob)
+fn add_note(edit line: Text, notes_start: Size, note: Str) {
+  line.add(if line.size == notes_start { "  " } else { ", " })
+  line.add(note)
 }
 
 fn columns(
@@ -92,11 +97,10 @@ fn columns(
   programmed: Str,
   override: Str,
   effective: Str,
-  noted: Str,
 ) -> Text {
-  var line = "{record.pad_start(6)}  {block.pad_end(6)}  {event.pad_end(11)}  "
+  var line = ""
+  line.reserve(usual_row_size)
+  line.add("{record.pad_start(6)}  {block.pad_end(6)}  {event.pad_end(11)}  ")
   line.add("{programmed.pad_start(10)}  {override.pad_start(8)}  {effective.pad_start(9)}")
-  line.add(noted)
-  line.add("\n")
   line
 }
