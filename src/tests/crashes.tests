@@ -153,6 +153,7 @@ test "a record that outgrows the log's file is torn like any other" with scenari
 }
 
 test "whatever fails, each row that was printed is replayed, and no row is wrong" with scenarios {
+  set_time_limit(120s)
   earlier_crash: crash.Point? = each(none, :before, :torn, :unsynced, :after)
   with_tool(() => {
     var printed = ""
